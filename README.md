@@ -1,0 +1,3 @@
+# One Gear Higher
+
+A TCP server for a shedding card game about bicycle gears.

@@ -1,0 +1,25 @@
+// What a player may type.
+
+// Others see a name, so it can't hold anything that would pass for a message or upset a terminal.
+pub type Name = Text where 1 <= it.size <= 16 and it.bytes.all(c => c is 'a'..='z' | '0'..='9')
+
+pub type Command = join(player: Name, table_name: Name) | quit
+pub type Mistake = unknown_command | bad_name
+
+fn parse_name(word: Str) -> Name { Name.of(word) else fail Mistake.bad_name }
+
+// Case and extra spaces don't matter.
+pub fn parse(line: [u8]) -> Command fails Mistake {
+  text = line.utf8_lossy().lower_ascii()
+  match text.words().list() {
+    ["join", player] => :join(parse_name(player), "main")
+    ["join", player, table_name] => :join(parse_name(player), parse_name(table_name))
+    ["quit"] => :quit
+    else => fail Mistake.unknown_command
+  }
+}
+
+pub table Mistake.explain(self) -> Str {
+  :unknown_command => "that isn't a command"
+  :bad_name        => "a name is 1 to 16 letters (a to z) or digits"
+}

@@ -1,0 +1,97 @@
+// The state that all connections share: the tables, who sits where, and what each client has yet to
+// be sent. A change runs on a draft, so if it fails or panics, the state stays as it was.
+import shared_state { SharedState, Table, Tx, Visitor }
+import tasks
+import ./command { Command, Name }
+import ./room { ClientId, Mail, Room }
+
+pub const max_outbox_size = 32 << 10  // A client that falls further behind is disconnected.
+const output_added = tasks.Notify.new()
+
+pub shared port Shared = SharedState<Lobby>
+
+pub type Refusal = already_seated
+
+// What a client has yet to be sent. If `is_last` is set, its connection ends after that.
+pub data Outbox { text: Text = "", is_last: Bool = false }
+
+data Client { room: Name? = none, outbox: Outbox = Outbox {} }
+
+// A table lasts only while someone sits at it, so the listener's limit on connections bounds both.
+pub type Lobby {
+  clients: Table<ClientId, Client> = Table(),
+  rooms: Table<Name, Room> = Table(),
+  next_client: ClientId = 0,
+}
+
+fn Lobby.visit_tables(edit self, edit visitor: Visitor) {
+  @clients.visit(edit visitor)
+  @rooms.visit(edit visitor)
+}
+
+pub fn new() -> SharedState<Lobby> { shared_state.new(Lobby {}, Lobby.visit_tables) }
+
+pub fn output_signal(client: ClientId) -> tasks.Notify { output_added.derive(client) }
+
+pub fn Lobby.has_output(self, client: ClientId) -> Bool { @clients.at(client).outbox.text != "" }
+
+pub fn Lobby.is_seated(self, client: ClientId) -> Bool { @clients.at(client).room is not none }
+
+pub fn Lobby.take_outbox(edit self, client: ClientId) -> Outbox {
+  replace(edit @clients.at_to_edit(client).outbox, Outbox {})
+}
+
+fn Lobby.deliver(edit self, edit tx: Tx, mail: Mail) {
+  for (client, text) in mail.letters {
+    edit outbox = @clients.at_to_edit(client).outbox
+    if outbox.is_last { continue }
+    outbox.is_last = outbox.text.size + text.size > max_outbox_size
+    outbox.text.add(if outbox.is_last { "bye: you fell too far behind\n" } else { text })
+    tx.wake_all(output_signal(client))
+  }
+}
+
+pub fn Lobby.tell(edit self, edit tx: Tx, client: ClientId, text: Str) {
+  var mail = Mail {}
+  mail.tell(client, text)
+  @deliver(edit tx, mail)
+}
+
+pub fn Lobby.connect(edit self) -> ClientId {
+  client = @next_client
+  @next_client += 1
+  @clients.put(client, Client {})
+  client
+}
+
+// This is a cleanup, so it has to be safe to repeat.
+pub fn Lobby.disconnect(edit self, edit tx: Tx, client: ClientId) {
+  if not @clients.has(client) { return }
+  var mail = Mail {}
+  @unseat(edit mail, client)
+  @deliver(edit tx, mail)
+  @clients.remove(client)
+}
+
+fn Lobby.unseat(edit self, edit mail: Mail, client: ClientId) {
+  name = @clients.at_to_edit(client).room.take() else return
+  @rooms.at_to_edit(name).leave(edit mail, client)
+  if @rooms.at(name).is_empty() { @rooms.remove(name) }
+}
+
+pub fn Lobby.run(edit self, edit tx: Tx, client: ClientId, command: Command) {
+  var mail = Mail {}
+  match command {
+    :join(player, name) => {
+      if @is_seated(client) { fail Refusal.already_seated }
+      @rooms.get_or_insert(name, Room(name)).join(edit mail, client, player)
+      @clients.at_to_edit(client).room = name
+    }
+    :quit => mail.tell(client, "bye: thanks for riding")
+  }
+
+  @deliver(edit tx, mail)
+  if command is :quit { @clients.at_to_edit(client).outbox.is_last = true }
+}
+
+pub table Refusal.explain(self) -> Str { :already_seated => "you're already at a table" }

@@ -1,0 +1,80 @@
+// Handles one connection. Replies and news both go through the client's outbox, so they stay in
+// order, and a slow client delays nobody else.
+import net
+import shared_state
+import tasks
+import server/listener
+import ./command
+import ./lobby { Shared }
+import ./room { ClientId }
+
+const max_line_size = 256
+const max_time_unseated = 10m
+const welcome = "welcome: this is One Gear Higher. Type join NAME"
+
+pub const options: listener.Options = listener.Options {
+  shutdown_timeout: 4s,
+  files_per_connection: 0,
+  memory_per_connection: 2 * lobby.max_outbox_size,
+  limits: tasks.Limits { cpu: :per_slice(10s), memory: 2 << 20 },
+}
+
+// However the connection ends, even in a panic, its Session is dropped, and that frees the seat.
+unique type Session { client: ClientId } cleanup disconnect(client)
+
+fn disconnect(client: ClientId) {
+  shared_state.change(Shared, (state, tx) => state.disconnect(edit tx, client))
+}
+
+fn tell(client: ClientId, text: Str) {
+  shared_state.change(Shared, (state, tx) => state.tell(edit tx, client, text))
+}
+
+pub fn handle_connection(edit connection: listener.Connection) {
+  session = Session { client: shared_state.change(Shared, (state, _) => state.connect()) }
+  tell(session.client, welcome)
+  loop {
+    outbox = shared_state.change(Shared, (state, _) => state.take_outbox(session.client))
+    connection.send(outbox.text)
+    if outbox.is_last { return }
+
+    // A player at a table may wait for the others for as long as it takes.
+    is_seated = shared_state.read(Shared, state => state.is_seated(session.client))
+    connection.idle_timeout = if is_seated { forever } else { max_time_unseated }
+    connection.mark_idle()
+    line = connection.read_line_or(
+      max_line_size,
+      lobby.output_signal(session.client),
+      () => shared_state.read(Shared, state => state.has_output(session.client)),
+    ) else continue
+
+    if not line.trim().is_empty() { run_line(session.client, line) }
+  }
+}
+
+// A mistake doesn't close the connection, since a typo shouldn't cost anyone the game.
+fn run_line(client: ClientId, line: [u8]) {
+  {
+    wanted = command.parse(line)
+    shared_state.change(Shared, (state, tx) => state.run(edit tx, client, wanted))
+  } catch e {
+    reason = match e {
+      command.Mistake(mistake) => mistake.explain()
+      lobby.Refusal(refusal) => refusal.explain()
+      room.Refusal(refusal) => refusal.explain()
+    }
+
+    tell(client, "refused: {reason}")
+  }
+}
+
+// The listener calls this whenever a connection ends, unless handle_connection returned normally.
+pub fn send_goodbye(socket: net.Conn, reason: listener.EndReason) {
+  match reason {
+    :full => _ = Net.write(socket, "bye: the server is full\n")
+    :draining => _ = Net.write(socket, "bye: the server is shutting down\n")
+    :idle => _ = Net.write(socket, "bye: you were silent for too long\n")
+    :too_long => _ = Net.write(socket, "bye: that line was too long\n")
+    :stopped(_) | :closed | :aborted => {}
+  }
+}
