@@ -1,0 +1,75 @@
+// A player's cards, and the shifts that they allow.
+must only panic explicitly
+
+import ./gear { Gear, Shift, Slope, Teeth }
+
+pub spec fn copies(hand: [Teeth], card: Teeth) -> Int { hand.count(each => each == card) }
+
+// How many cards of one size a shift uses up.
+pub spec fn cost(shift: Shift, card: Teeth) -> Int {
+  match shift {
+    :front(played) | :rear(played) => Int(played == card)
+    :both(front, rear) => Int(front == card) + Int(rear == card)
+  }
+}
+
+pub spec fn can_pay(hand: [Teeth], shift: Shift) -> Bool {
+  match shift {
+    :front(card) | :rear(card) => copies(hand, card) >= 1
+    :both(front, rear) =>
+      copies(hand, front) >= cost(shift, front) and copies(hand, rear) >= cost(shift, rear)
+  }
+}
+
+pub fn holds(hand: [Teeth], shift: Shift) -> Bool {
+  claim result == can_pay(hand, shift)
+
+  match shift {
+    :front(card) | :rear(card) => hand.has(card)
+    :both(front, rear) if front == rear => hand.count(card => card == front) >= 2
+    :both(front, rear) => hand.has(front) and hand.has(rear)
+  }
+}
+
+fn discard(edit hand: List<Teeth>, played: Teeth) {
+  proved require copies(hand, played) >= 1
+  claim every card: Teeth {
+    copies(hand, card) == copies(old hand, card) - Int(played == card)
+  }
+
+  hand.remove(hand.find(played) else panic("the hand holds the card"))
+}
+
+pub fn pay(edit hand: List<Teeth>, shift: Shift) {
+  proved require can_pay(hand, shift)
+  claim every card: Teeth {
+    copies(hand, card) == copies(old hand, card) - cost(shift, card)
+  }
+
+  match shift {
+    :front(card) | :rear(card) => discard(edit hand, card)
+    :both(front, rear) => {
+      discard(edit hand, front)
+      discard(edit hand, rear)
+    }
+  }
+}
+
+fn every_shift() -> List<Shift> {
+  claim every shift: Shift { result.has(shift) }
+
+  fronts = gear.sizes.map(card => Shift.front(card))
+  rears = gear.sizes.map(card => Shift.rear(card))
+  pairs = gear.sizes.flat_map(front => gear.sizes.map(rear => Shift.both(front, rear)))
+  fronts + rears + pairs
+}
+
+pub fn legal_shifts(hand: [Teeth], from: Gear, slope: Slope) -> List<Shift> {
+  claim every shift: Shift {
+    result.has(shift) == (can_pay(hand, shift) and gear.is_legal(from, from.after(shift), slope))
+  }
+
+  every_shift().filter(shift => {
+    holds(hand, shift) and gear.fault(from, from.after(shift), slope) is none
+  })
+}
