@@ -1,0 +1,147 @@
+// One game, from the deal to the ranking.
+import random
+import ./command { Name }
+import ./gear { Fault, Gear, Shift, Teeth }
+import ./hand
+import ./road { Road }
+
+pub const min_players = 3
+pub const max_players = 6
+const copies_of_each_size = 5
+const hand_size = 10
+
+pub type Refusal = not_your_turn | not_in_hand | illegal(Fault)
+
+data Rider { name: Name, hand: List<Teeth> }
+
+pub type Game {
+  racing: List<Rider>,                     // in the order of their turns, from whose turn it is now
+  pub readonly finished: List<Name> = [],  // those who emptied their hands, from the first
+  roads: List<Road>,                       // from the current road
+  pub readonly gear: Gear,
+  passes: Int = 0,  // how many at the end of `racing` have just passed
+}
+  claim @racing.size >= 1 and @roads.size >= 2
+  claim 0 <= @passes < @racing.size
+  // The chain on the table always fits.
+  claim 34 <= @gear.front + @gear.rear <= 50
+
+// The seed decides the order of play, the hands and the order of the roads.
+pub fn deal(names: [Name], seed: Int) -> Game {
+  require min_players <= names.size <= max_players
+
+  var rng = random.new(seed), order = copy names, roads = copy Road.all[..]
+  var cards = gear.sizes.flat_map(size => List.filled(copies_of_each_size, size))
+  rng.shuffle(edit order)
+  rng.shuffle(edit roads)
+  rng.shuffle(edit cards)
+
+  racing = List.filled_by(order.size, at => Rider {
+    name: order[at],
+    hand: cards[at * hand_size..(at + 1) * hand_size].sorted(),
+  })
+
+  Game { racing, gear: roads[0].start(), roads }
+}
+
+// The last rider isn't made to play out their hand alone.
+pub fn Game.is_over(self) -> Bool { @racing.size == 1 }
+
+pub fn Game.on_turn(self) -> Name { @racing[0].name }
+
+pub fn Game.road(self) -> Road { @roads[0] }
+
+pub fn Game.next_road(self) -> Road { @roads[1] }
+
+// Best first. The order of those who are still racing means nothing until the game is over.
+pub fn Game.ranking(self) -> List<Name> { @finished + @racing.map(rider => rider.name) }
+
+spec fn Game.allows(self, name: Name, shift: Shift) -> Bool {
+  @racing.size > 1
+    and @racing[0].name == name
+    and hand.can_pay(@racing[0].hand, shift)
+    and gear.is_legal(@gear, @gear.after(shift), @roads[0].slope)
+}
+
+fn Game.is_turn_of(self, name: Name) -> Bool { not @is_over() and @on_turn() == name }
+
+// What this player may play right now, which is nothing if it isn't their turn.
+pub fn Game.shifts(self, name: Name) -> List<Shift> {
+  claim every shift: Shift { result.has(shift) == @allows(name, shift) }
+
+  if not @is_turn_of(name) { return [] }
+  hand.legal_shifts(@racing[0].hand, @gear, @road().slope)
+}
+
+pub fn Game.play(edit self, name: Name, shift: Shift) fails Refusal {
+  claim succeeds == (old self).allows(name, shift)
+  claim if fails { identical(self, old self) }
+  claim if succeeds {
+    @gear == (old @gear).after(shift) and @roads == old @roads and @passes == 0
+  }
+
+  // The others move up with their hands as they were. The player has paid for the shift, and either
+  // goes to the back or, with no cards left, takes the best place that is still free.
+  claim if succeeds {
+    others = (old @racing)[1..]
+    before = (old @racing)[0].hand
+    if @finished == old @finished {
+      last = @racing[@racing.size - 1]
+      @racing == others + [last]
+        and last.name == name
+        and not last.hand.is_empty()
+        and every card: Teeth {
+          hand.copies(last.hand, card) == hand.copies(before, card) - hand.cost(shift, card)
+        }
+    } else {
+      @racing == others
+        and @finished == old @finished + [name]
+        and every card: Teeth { hand.copies(before, card) == hand.cost(shift, card) }
+    }
+  }
+
+  if not @is_turn_of(name) { fail Refusal.not_your_turn }
+  if not hand.holds(@racing[0].hand, shift) { fail Refusal.not_in_hand }
+  next = @gear.after(shift)
+  if gear.fault(@gear, next, @road().slope) is some(fault) { fail Refusal.illegal(fault) }
+
+  var rider = @racing.remove(0)
+  hand.pay(edit rider.hand, shift)
+  if rider.hand.is_empty() { @finished.push(name) } else { @racing.push(rider) }
+  @gear = next
+  @passes = 0
+}
+
+// Returns whether the chain dropped, which it does once everyone has passed in a row. Then the same
+// rider leads on the next road.
+pub fn Game.pass(edit self, name: Name) -> Bool fails Refusal {
+  claim succeeds == (old @racing.size > 1 and (old @racing)[0].name == name)
+  claim if fails { identical(self, old self) }
+  claim if succeeds { result == (old @passes + 1 == old @racing.size) }
+  claim @finished == old @finished
+  claim if succeeds and result {
+    @racing == old @racing
+      and @passes == 0
+      and @roads == (old @roads)[1..] + [(old @roads)[0]]
+      and @gear == @roads[0].start()
+  }
+
+  claim if succeeds and not result {
+    @racing == (old @racing)[1..] + [(old @racing)[0]]
+      and @passes == old @passes + 1
+      and @roads == old @roads
+      and @gear == old @gear
+  }
+
+  if not @is_turn_of(name) { fail Refusal.not_your_turn }
+  if @passes + 1 == @racing.size {
+    @roads.push(@roads.remove(0))
+    @gear = @roads[0].start()
+    @passes = 0
+    return true
+  }
+
+  @racing.push(@racing.remove(0))
+  @passes += 1
+  false
+}

@@ -1,0 +1,79 @@
+const everyone: List<Name> = ["ann", "bob", "cy", "di", "ed", "flo"]
+
+// A game on Mill Lane, downhill from 20/20, with ann to play. Chapel Hill comes next.
+fn with_hands(hands: [List<Teeth>]) -> Game {
+  Game {
+    racing: List.filled_by(hands.size, at => Rider { name: everyone[at], hand: hands[at] }),
+    roads: [:mill_lane, :chapel_hill],
+    gear: Road.mill_lane.start(),
+  }
+}
+
+test "six players share out the whole deck" (seed: Int) {
+  game = deal(everyone, seed)
+  expect game.ranking().sorted() == everyone
+  expect game.racing.all(rider => rider.hand.size == 10)
+  cards = game.racing.flat_map(rider => rider.hand)
+  for size in gear.sizes { expect cards.count(card => card == size) == 5 }
+  expect game.roads.size == 12 and Road.all.all(road => game.roads.has(road))
+}
+
+test "anyone may be drawn to lead, on any road" {
+  games = List.filled_by(200, seed => deal(everyone[..3], seed))
+  expect everyone[..3].all(name => games.any(game => game.on_turn() == name))
+  expect Road.all.all(road => games.any(game => game.road() == road))
+}
+
+test "a refused play changes nothing" {
+  start = with_hands([[18, 22, 22, 30], [24], [26]])
+  var game = copy start
+  expect game.play("bob", :front(24)) fails :not_your_turn
+  expect game.pass("bob") fails :not_your_turn
+  expect game.play("ann", :both(24, 18)) fails :not_in_hand
+  expect game.play("ann", :both(22, 22)) fails :illegal(:same_ratio)
+  expect game.play("ann", :both(30, 18)) fails :illegal(:jump_too_far)
+  expect game == start
+}
+
+test "a pass isn't final, and the chain drops when everyone passes in a row" {
+  var game = with_hands([[10, 24], [10, 22], [10, 30]])
+  expect not game.pass("ann")
+  game.play("bob", :front(22))
+  expect not game.pass("cy")
+  game.play("ann", :front(24))
+  expect not game.pass("bob")
+  expect not game.pass("cy")
+  expect game.pass("ann")
+  expect game.on_turn() == "ann"
+  expect game.road() == :chapel_hill and game.gear == Gear { front: 24, rear: 14 }
+}
+
+test "players rank as their hands empty, and the game ends with one left" {
+  var game = with_hands([[10, 22], [18, 24], [26]])
+  game.play("ann", :front(22))
+  game.play("bob", :both(24, 18))
+  expect not game.is_over()
+  game.play("cy", :front(26))
+  expect game.is_over()
+  expect game.ranking() == ["bob", "cy", "ann"]
+  expect game.pass("ann") fails :not_your_turn
+}
+
+type Players = Int where min_players <= it <= max_players
+
+test "a game ends if everyone plays when they can" (players: Players, seed: Int) {
+  var game = deal(everyone[..players], seed), rng = random.new(seed), passes = 0
+  while not game.is_over() {
+    name = game.on_turn()
+    if rng.choice(game.shifts(name)) is some(shift) {
+      game.play(name, shift)
+      passes = 0
+    } else {
+      _ = game.pass(name)
+      passes += 1
+      expect passes <= 13 * players  // This road, and then once round the deck.
+    }
+  }
+
+  expect game.ranking().sorted() == everyone[..players]
+}
