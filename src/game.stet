@@ -15,9 +15,10 @@ pub type Refusal = not_your_turn | not_in_hand | illegal(Fault)
 data Rider { name: Name, hand: List<Teeth> }
 
 pub type Game {
-  racing: List<Rider>,                     // in the order of their turns, from whose turn it is now
+  racing: List<Rider>,  // in the order of their turns, from whose turn it is now
   pub readonly finished: List<Name> = [],  // those who emptied their hands, from the first
-  roads: List<Road>,                       // from the current road
+  pub readonly abandoned: List<Name> = [],  // those who gave up, from the latest
+  roads: List<Road>,  // from the current road
   pub readonly gear: Gear,
   passes: Int = 0,  // how many at the end of `racing` have just passed
 }
@@ -29,6 +30,9 @@ pub type Game {
 // The seed decides the order of play, the hands and the order of the roads.
 pub fn deal(names: [Name], seed: Int) -> Game {
   require min_players <= names.size <= max_players
+  claim every name: Name {
+    result.times_ranked(name) == names.count(each => each == name)
+  }
 
   var rng = random.new(seed), order = copy names, roads = copy Road.all[..]
   var cards = gear.sizes.flat_map(size => List.filled(copies_of_each_size, size))
@@ -41,6 +45,10 @@ pub fn deal(names: [Name], seed: Int) -> Game {
     hand: cards[at * hand_size..(at + 1) * hand_size].sorted(),
   })
 
+  prove racing.map(rider => rider.name) == order
+  prove every name: Name {
+    racing.count(rider => rider.name == name) == order.count(each => each == name)
+  }
   Game { racing, gear: roads[0].start(), roads }
 }
 
@@ -54,7 +62,19 @@ pub fn Game.road(self) -> Road { @roads[0] }
 pub fn Game.next_road(self) -> Road { @roads[1] }
 
 // Best first. The order of those who are still racing means nothing until the game is over.
-pub fn Game.ranking(self) -> List<Name> { @finished + @racing.map(rider => rider.name) }
+pub fn Game.ranking(self) -> List<Name> {
+  claim every name: Name { result.count(each => each == name) == @times_ranked(name) }
+
+  @finished + @racing.map(rider => rider.name) + @abandoned
+}
+
+spec fn Game.times_ranked(self, name: Name) -> Int {
+  @finished.count(each => each == name)
+    + @racing.count(rider => rider.name == name)
+    + @abandoned.count(each => each == name)
+}
+
+pub fn Game.is_racing(self, name: Name) -> Bool { @racing.any(rider => rider.name == name) }
 
 spec fn Game.allows(self, name: Name, shift: Shift) -> Bool {
   @racing.size > 1
@@ -75,6 +95,8 @@ pub fn Game.shifts(self, name: Name) -> List<Shift> {
 
 pub fn Game.play(edit self, name: Name, shift: Shift) fails Refusal {
   claim succeeds == (old self).allows(name, shift)
+  claim @abandoned == old @abandoned
+  claim every anyone: Name { @times_ranked(anyone) == (old self).times_ranked(anyone) }
   claim if fails { identical(self, old self) }
   claim if succeeds {
     @gear == (old @gear).after(shift) and @roads == old @roads and @passes == 0
@@ -118,7 +140,8 @@ pub fn Game.pass(edit self, name: Name) -> Bool fails Refusal {
   claim succeeds == (old @racing.size > 1 and (old @racing)[0].name == name)
   claim if fails { identical(self, old self) }
   claim if succeeds { result == (old @passes + 1 == old @racing.size) }
-  claim @finished == old @finished
+  claim @finished == old @finished and @abandoned == old @abandoned
+  claim every anyone: Name { @times_ranked(anyone) == (old self).times_ranked(anyone) }
   claim if succeeds and result {
     @racing == old @racing
       and @passes == 0
@@ -135,13 +158,41 @@ pub fn Game.pass(edit self, name: Name) -> Bool fails Refusal {
 
   if not @is_turn_of(name) { fail Refusal.not_your_turn }
   if @passes + 1 == @racing.size {
-    @roads.push(@roads.remove(0))
-    @gear = @roads[0].start()
-    @passes = 0
+    @drop_chain()
     return true
   }
 
   @racing.push(@racing.remove(0))
   @passes += 1
   false
+}
+
+fn Game.drop_chain(edit self) {
+  @roads.push(@roads.remove(0))
+  @gear = @roads[0].start()
+  @passes = 0
+}
+
+// Takes a rider out of the race, in any turn, and gives them the worst place that is still free.
+// Returns whether the chain dropped, because theirs was the only pass that was missing.
+pub fn Game.abandon(edit self, name: Name) -> Bool {
+  require not @is_over(), @is_racing(name)
+  claim @finished == old @finished and @abandoned == [name] + old @abandoned
+  claim every rider in @racing { (old @racing).has(rider) }
+  claim every anyone: Name { @times_ranked(anyone) == (old self).times_ranked(anyone) }
+
+  at = @racing.find_where(rider => rider.name == name) else panic("the rider is racing")
+  had_passed = at >= @racing.size - @passes
+  passes = if had_passed { @passes - 1 } else { @passes }
+  @racing.remove(at)
+  @abandoned.insert(0, name)
+  if passes < @racing.size {
+    @passes = passes
+    return false
+  }
+
+  @passes = 0
+  if @is_over() { return false }
+  @drop_chain()
+  true
 }

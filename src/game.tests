@@ -59,6 +59,33 @@ test "players rank as their hands empty, and the game ends with one left" {
   expect game.pass("ann") fails :not_your_turn
 }
 
+test "leaving ranks below all who stayed, and can't beat a player who finished" {
+  var game = with_hands([[22], [24], [26], [28]])
+  game.play("ann", :front(22))
+  expect not game.abandon("cy")
+  expect game.on_turn() == "bob"
+  expect not game.abandon("bob")
+  expect game.is_over()
+  expect game.ranking() == ["ann", "di", "bob", "cy"]
+}
+
+test "the pass of a player who leaves doesn't count for someone else" {
+  var game = with_hands([[22], [24], [26], [28]])
+  expect not game.pass("ann")
+  expect not game.pass("bob")
+  expect not game.abandon("ann")
+  expect not game.pass("cy")
+  expect game.pass("di")
+}
+
+test "the chain drops when the only player who hasn't passed leaves" {
+  var game = with_hands([[22], [24], [26]])
+  expect not game.pass("ann")
+  expect not game.pass("bob")
+  expect game.abandon("cy")
+  expect game.on_turn() == "ann" and game.road() == :chapel_hill
+}
+
 type Players = Int where min_players <= it <= max_players
 
 test "a game ends if everyone plays when they can" (players: Players, seed: Int) {
@@ -76,4 +103,53 @@ test "a game ends if everyone plays when they can" (players: Players, seed: Int)
   }
 
   expect game.ranking().sorted() == everyone[..players]
+}
+
+type Step = shift(u8) | pass | leave(u8)
+
+// The model keeps the seats in a fixed ring, and remembers by name who has passed.
+test "turns, dropped chains and places agree with a plain model" (seed: Int, steps: List<Step>) {
+  var game = deal(everyone, seed)
+  ring = game.ranking()
+  var turn = 0, passed = Set<Name>(), cards = Map.of(ring, name => (name, 10))
+  var places = Map<Name, Int>(), best = 0, worst = 5
+  for step in steps {
+    name = ring[turn]
+    var dropped = false, has_moved = true
+    match step {
+      :shift(pick) => {
+        shifts = game.shifts(name)
+        if shifts.is_empty() { continue }
+        shift = shifts[Int(pick) % shifts.size]
+        game.play(name, shift)
+        passed = Set()
+        cards[name] -= if shift is :both(_, _) { 2 } else { 1 }
+        if cards[name] == 0 {
+          places[name] = best
+          best += 1
+        }
+      }
+      :pass => {
+        dropped = game.pass(name)
+        passed.add(name)
+      }
+      :leave(pick) => {
+        leaver = ring[pick % 6]
+        if places.has(leaver) { continue }
+        dropped = game.abandon(leaver)
+        places[leaver] = worst
+        worst -= 1
+        has_moved = false
+      }
+    }
+
+    expect game.is_over() == (best == worst)
+    for placed, place in places { expect game.ranking()[place] == placed }
+    if game.is_over() { return }
+
+    expect dropped == ring.all(each => places.has(each) or passed.has(each))
+    if dropped { passed = Set() } else if has_moved { turn = (turn + 1) % 6 }
+    while places.has(ring[turn]) { turn = (turn + 1) % 6 }
+    expect game.on_turn() == ring[turn]
+  }
 }
