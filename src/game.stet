@@ -49,6 +49,7 @@ pub fn deal(names: [Name], seed: Int) -> Game {
   prove every name: Name {
     racing.count(rider => rider.name == name) == order.count(each => each == name)
   }
+
   Game { racing, gear: roads[0].start(), roads }
 }
 
@@ -58,8 +59,6 @@ pub fn Game.is_over(self) -> Bool { @racing.size == 1 }
 pub fn Game.on_turn(self) -> Name { @racing[0].name }
 
 pub fn Game.road(self) -> Road { @roads[0] }
-
-pub fn Game.next_road(self) -> Road { @roads[1] }
 
 // Best first. The order of those who are still racing means nothing until the game is over.
 pub fn Game.ranking(self) -> List<Name> {
@@ -195,4 +194,40 @@ pub fn Game.abandon(edit self, name: Name) -> Bool {
   if @is_over() { return false }
   @drop_chain()
   true
+}
+
+// All that one player may know. Other modules can reach a hand only through this and `shifts`.
+pub data View {
+  road: Road,
+  next_road: Road,
+  gear: Gear,
+  hand_sizes: List<(Name, Int)>,  // of those who are racing, from whose turn it is
+  hand: List<Teeth>,
+}
+
+pub fn Game.view(self, name: Name) -> View {
+  View {
+    road: @road(),
+    next_road: @roads[1],
+    gear: @gear,
+    hand_sizes: @racing.map(rider => (rider.name, Int(rider.hand.size))),
+    hand: match @racing.find_where(rider => rider.name == name) {
+      some(at) => @racing[at].hand
+      none => []
+    },
+  }
+}
+
+// Whatever cards the others hold, a player's view is the same.
+pub proof fn other_hands_are_hidden(a: Game, b: Game, name: Name) {
+  require a.gear == b.gear, a.roads[0] == b.roads[0], a.roads[1] == b.roads[1]
+  require a.racing.size == b.racing.size
+  require every at, rider in a.racing {
+    other = b.racing[at]
+    rider.name == other.name
+      and rider.hand.size == other.hand.size
+      and (rider.name != name or rider.hand == other.hand)
+  }
+
+  claim a.view(name) == b.view(name)
 }

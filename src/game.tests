@@ -86,6 +86,20 @@ test "the chain drops when the only player who hasn't passed leaves" {
   expect game.on_turn() == "ann" and game.road() == :chapel_hill
 }
 
+test "a view has the player's own cards, and only the number of the others'" {
+  var game = with_hands([[22], [12, 24], [26, 28, 30]])
+  game.play("ann", :front(22))
+  expect game.view("cy") == View {
+    road: :mill_lane,
+    next_road: :chapel_hill,
+    gear: Gear { front: 22, rear: 20 },
+    hand_sizes: [("bob", 2), ("cy", 3)],
+    hand: [26, 28, 30],
+  }
+
+  expect game.view("ann").hand == []
+}
+
 type Players = Int where min_players <= it <= max_players
 
 test "a game ends if everyone plays when they can" (players: Players, seed: Int) {

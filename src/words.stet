@@ -1,0 +1,61 @@
+// How the game reads to a player. Every line begins with a word and a colon, for clients to go by.
+import ./game { Game, View }
+import ./gear { Gear, Shift, Slope, max_chain, max_jump, min_chain }
+
+pub fn ratio(shown: Gear) -> Text { "{shown.front}/{shown.rear} ({shown.decimal()})" }
+
+// A shift as it's typed.
+pub fn shift(shown: Shift) -> Text {
+  match shown {
+    :front(card) => "front {card}"
+    :rear(card) => "rear {card}"
+    :both(front, rear) => "both {front} {rear}"
+  }
+}
+
+table direction(slope: Slope) -> Str {
+  :downhill => "higher"
+  :uphill   => "lower"
+}
+
+pub fn road(view: View) -> Text {
+  here = "{view.road.title}, {view.road.slope.name}"
+  "road: {here}. Then comes {view.next_road.title}, {view.next_road.slope.name}"
+}
+
+pub fn turn(view: View) -> Text {
+  "turn: {view.hand_sizes[0].0}, to go {direction(view.road.slope)} than {ratio(view.gear)}"
+}
+
+pub fn cards(view: View) -> Text {
+  "cards: {view.hand_sizes.map(((name, size)) => "{name} {size}").join(", ")}"
+}
+
+pub fn hand(view: View) -> Text { "hand: {view.hand.map(card => "{card}").join(" ")}" }
+
+// What the player whose turn it is gets asked.
+pub fn prompt(view: View, shifts: [Shift]) -> Text {
+  lines = shifts.map(each => "shift: {shift(each).pad_end(10)}  {ratio(view.gear.after(each))}\n")
+  "{cards(view)}\n{hand(view)}\n{lines.join("")}go: type one of those shifts, or pass"
+}
+
+pub fn ranking(ended: Game) -> Text {
+  var text = ""
+  for at, name in ended.ranking() {
+    text.add("rank: {at + 1} {name}{if ended.abandoned.has(name) { " (left)" } else { "" }}\n")
+  }
+
+  "{text}over: type start to play again"
+}
+
+pub fn refusal(reason: game.Refusal) -> Text {
+  match reason {
+    :not_your_turn => "it isn't your turn"
+    :not_in_hand => "that isn't in your hand"
+    :illegal(:jump_too_far) => "the chain can't hop more than {max_jump} teeth on a wheel"
+    :illegal(:chain_too_tight) => "the chain doesn't reach round more than {max_chain} teeth in all"
+    :illegal(:chain_too_slack) => "the chain sags on fewer than {min_chain} teeth in all"
+    :illegal(:same_ratio) => "that's the same ratio, so it doesn't beat the gear"
+    :illegal(:wrong_way) => "the gear has to go higher downhill, and lower uphill"
+  }
+}
