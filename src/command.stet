@@ -1,12 +1,17 @@
 // What a player may type.
+import ./gear { Shift, Teeth }
 
 // Others see a name, so it can't hold anything that would pass for a message or upset a terminal.
 pub type Name = Text where 1 <= it.size <= 16 and it.bytes.all(c => c is 'a'..='z' | '0'..='9')
 
-pub type Command = join(player: Name, table_name: Name) | quit
-pub type Mistake = unknown_command | bad_name
+pub type Command = join(player: Name, table_name: Name) | start | play(Shift) | pass | quit
+pub type Mistake = unknown_command | bad_name | bad_card
 
 fn parse_name(word: Str) -> Name { Name.of(word) else fail Mistake.bad_name }
+
+fn parse_card(word: Str) -> Teeth {
+  Teeth.of(word.to_int() else fail Mistake.bad_card) else fail Mistake.bad_card
+}
 
 // Case and extra spaces don't matter.
 pub fn parse(line: [u8]) -> Command fails Mistake {
@@ -14,6 +19,11 @@ pub fn parse(line: [u8]) -> Command fails Mistake {
   match text.words().list() {
     ["join", player] => :join(parse_name(player), "main")
     ["join", player, table_name] => :join(parse_name(player), parse_name(table_name))
+    ["start"] => :start
+    ["front", card] => :play(:front(parse_card(card)))
+    ["rear", card] => :play(:rear(parse_card(card)))
+    ["both", front, rear] => :play(:both(parse_card(front), parse_card(rear)))
+    ["pass"] => :pass
     ["quit"] => :quit
     else => fail Mistake.unknown_command
   }
@@ -22,4 +32,5 @@ pub fn parse(line: [u8]) -> Command fails Mistake {
 pub table Mistake.explain(self) -> Str {
   :unknown_command => "that isn't a command"
   :bad_name        => "a name is 1 to 16 letters (a to z) or digits"
+  :bad_card        => "a card is an even number of teeth, from 10 to 32"
 }

@@ -10,7 +10,7 @@ const output_added = tasks.Notify.new()
 
 pub shared port Shared = SharedState<Lobby>
 
-pub type Refusal = already_seated
+pub type Refusal = already_seated | not_seated
 
 // What a client has yet to be sent. If `is_last` is set, its connection ends after that.
 pub data Outbox { text: Text = "", is_last: Bool = false }
@@ -79,6 +79,11 @@ fn Lobby.unseat(edit self, edit mail: Mail, client: ClientId) {
   if @rooms.at(name).is_empty() { @rooms.remove(name) }
 }
 
+fn Lobby.room_of(edit self, client: ClientId) -> edit Room fails Refusal {
+  name = @clients.at(client).room else fail Refusal.not_seated
+  @rooms.at_to_edit(name)
+}
+
 pub fn Lobby.run(edit self, edit tx: Tx, client: ClientId, command: Command) {
   var mail = Mail {}
   match command {
@@ -87,6 +92,9 @@ pub fn Lobby.run(edit self, edit tx: Tx, client: ClientId, command: Command) {
       @rooms.get_or_insert(name, Room(name)).join(edit mail, client, player)
       @clients.at_to_edit(client).room = name
     }
+    :start => @room_of(client).start(edit mail, seed: Random.below(Int.max_value()))
+    :play(shift) => @room_of(client).play(edit mail, client, shift)
+    :pass => @room_of(client).pass(edit mail, client)
     :quit => mail.tell(client, "bye: thanks for riding")
   }
 
@@ -94,4 +102,7 @@ pub fn Lobby.run(edit self, edit tx: Tx, client: ClientId, command: Command) {
   if command is :quit { @clients.at_to_edit(client).outbox.is_last = true }
 }
 
-pub table Refusal.explain(self) -> Str { :already_seated => "you're already at a table" }
+pub table Refusal.explain(self) -> Str {
+  :already_seated => "you're already at a table"
+  :not_seated     => "join a table first"
+}

@@ -64,6 +64,81 @@ test "of three who want the last seat at once, one gets it" with scenarios {
   })
 }
 
+const trio: [Str; 3] = ["ann", "bob", "cy"]
+
+// What follows `prefix` on each line that begins with it.
+fn lines_after(text: Str, prefix: Str) -> List<Text> {
+  text.lines().filter_map(line => Text(try line.strip_prefix(prefix)))
+}
+
+fn first_shift(prompt: Str) -> Text { lines_after(prompt, "shift: ")[0].cut_text("  ").0 }
+
+// Starts a game, and returns the player who leads and what they were told.
+fn start_trio() -> (Text, Text) {
+  seat(trio)
+  heard = [send("ann", "start\n"), receive("bob"), receive("cy")]
+  at = heard.find_where(text => text.contains("go: ")) else panic("someone leads")
+  (trio[at], heard[at])
+}
+
+test "a game needs a table of three, and then takes nobody else" with scenarios {
+  with_server(() => {
+    connect("di")
+    expect send("di", "start\npass\nfront 20\n") == "refused: join a table first\n".repeat(3)
+    seat(["ann", "bob"])
+    expect send("ann", "start\n") == "refused: a game needs at least three players\n"
+    expect send("ann", "front 20\n") == "refused: no game is under way\n"
+    seat(["cy"])
+    expect send("cy", "start\n").starts_with("start: ")
+    expect send("di", "join di\n") == "refused: a game is under way at that table\n"
+  })
+}
+
+test "three players play to a ranking, and start again" with scenarios {
+  with_server(() => {
+    seat(trio)
+    var heard: [Text; 3] = [send("ann", "start\n"), receive("bob"), receive("cy")], story = ""
+    while heard.find_where(text => text.contains("go: ")) is some(at) {
+      line = "{first_shift(heard[at])}\n"
+      heard[at] = send(trio[at], line)
+      for other in 0..3 {
+        if other != at { heard[other] = receive(trio[other]) }
+      }
+
+      story.add(heard[0])
+    }
+
+    finishers = lines_after(story, "finished: ").map(line => Text(line.cut(' ').0))
+    loser = trio.first_where(name => not finishers.has(name)) else panic("someone is last")
+    for text in heard {
+      expect lines_after(text, "rank: ") == ["1 {finishers[0]}", "2 {finishers[1]}", "3 {loser}"]
+    }
+
+    expect send("bob", "start\n").starts_with("start: ")
+  })
+}
+
+test "players who start at once get one deal" with scenarios {
+  with_server(() => {
+    seat(trio)
+    replies = simulate(only: [], () => tasks.map(trio, name => send(name, "start\n")))
+    expect replies.all(reply => reply.count("start: ") == 1)
+    expect replies.count(reply => reply.contains("refused: a game is under way")) == 2
+  })
+}
+
+test "when everyone sends the same shift at once, only the leader's is played" with scenarios {
+  with_server(() => {
+    (leader, prompt) = start_trio()
+    shift = first_shift(prompt)
+    replies = simulate(only: [], () => tasks.map(trio, name => send(name, "{shift}\n")))
+    for at, reply in replies {
+      expect lines_after(reply, "played: ")[0].starts_with("{leader}, {shift}, ")
+      expect reply.contains("refused: ") == (trio[at] != leader)
+    }
+  })
+}
+
 test "a typo keeps the connection, and an endless line doesn't" with scenarios {
   with_server(() => {
     connect("ann")

@@ -1,10 +1,11 @@
 // One table of players. It uses no port: what it has to say goes into the caller's Mail.
 import ./command { Name }
-
-const max_players = 6
+import ./game { Game, View, max_players, min_players }
+import ./gear { Shift }
+import ./words
 
 pub type ClientId = Int
-pub type Refusal = name_taken | table_full
+pub type Refusal = name_taken | table_full | too_few_players | game_running | no_game
 
 // Lines for clients, in the order that they should arrive.
 pub data Mail { letters: List<(ClientId, Text)> = [] }
@@ -13,7 +14,8 @@ pub fn Mail.tell(edit self, client: ClientId, text: Str) { @letters.push((client
 
 data Seat { client: ClientId, name: Name }
 
-pub type Room { name: Name, seats: List<Seat> = [] }
+// `race` is the game that is under way. Everyone who is still racing in it has a seat.
+pub type Room { name: Name, seats: List<Seat> = [], race: Game? = none }
   claim @seats.size <= max_players
 
 pub fn Room.new(name: Name) -> Room { Room { name } }
@@ -33,6 +35,7 @@ fn Room.roll_call(self) -> Text {
 }
 
 pub fn Room.join(edit self, edit mail: Mail, client: ClientId, name: Name) fails Refusal {
+  if @race is not none { fail Refusal.game_running }
   if @seats.size >= max_players { fail Refusal.table_full }
   if @seats.any(seat => seat.name == name) { fail Refusal.name_taken }
   @seats.push(Seat { client, name })
@@ -41,12 +44,96 @@ pub fn Room.join(edit self, edit mail: Mail, client: ClientId, name: Name) fails
 
 pub fn Room.leave(edit self, edit mail: Mail, client: ClientId) {
   at = @seat_of(client)
-  @announce(edit mail, "left: {@seats[at].name}")
+  name = @seats[at].name
+  @announce(edit mail, "left: {name}")
   @seats.remove(at)
   @announce(edit mail, @roll_call())
+  if @race is none or not @running().is_racing(name) { return }
+
+  was_on_turn = @running().on_turn() == name
+  if @running_to_edit().abandon(name) { @announce_dropped_chain(edit mail) }
+  if was_on_turn or @running().is_over() { @advance(edit mail) }
+}
+
+fn Room.running(self) -> read Game { @race else panic("a game is under way") }
+
+fn Room.running_to_edit(edit self) -> edit Game { @race else panic("a game is under way") }
+
+fn Room.player(self, client: ClientId) -> Name {
+  if @race is none { fail Refusal.no_game }
+  @seats[@seat_of(client)].name
+}
+
+// Each player's line is worded from their own view, so it can't show anyone else's hand.
+fn Room.show_each(self, edit mail: Mail, describe: fn(View) -> Text) {
+  for seat in @seats { mail.tell(seat.client, describe(@running().view(seat.name))) }
+}
+
+pub fn Room.start(edit self, edit mail: Mail, seed: Int) fails Refusal {
+  if @race is not none { fail Refusal.game_running }
+  if @seats.size < min_players { fail Refusal.too_few_players }
+  @race = game.deal(@seats.map(seat => seat.name), seed)
+  @announce(edit mail, "start: the order of play is {@running().ranking().join(", ")}")
+  @show_each(edit mail, words.hand)
+  @show_each(edit mail, words.road)
+  @advance(edit mail)
+}
+
+pub fn Room.play(edit self, edit mail: Mail, client: ClientId, shift: Shift) {
+  name = @player(client)
+  @running_to_edit().play(name, shift)
+  @announce(edit mail, "played: {name}, {words.shift(shift)}, for {words.ratio(@running().gear)}")
+  if not @running().is_racing(name) {
+    @announce(edit mail, "finished: {name} takes place {@running().finished.size}")
+  }
+
+  @advance(edit mail)
+}
+
+pub fn Room.pass(edit self, edit mail: Mail, client: ClientId) {
+  @pass_for(edit mail, @player(client), "")
+  @advance(edit mail)
+}
+
+fn Room.pass_for(edit self, edit mail: Mail, name: Name, why: Str) {
+  has_dropped = @running_to_edit().pass(name)
+  @announce(edit mail, "passed: {name}{why}")
+  if has_dropped { @announce_dropped_chain(edit mail) }
+}
+
+fn Room.announce_dropped_chain(self, edit mail: Mail) {
+  @announce(edit mail, "dropped: everyone has passed, and the chain comes off")
+  @show_each(edit mail, words.road)
+}
+
+// Ends the game, or else goes on to the next player who has a choice to make. That takes at most
+// one round of the road deck, since every card opens some road.
+fn Room.advance(edit self, edit mail: Mail) {
+  if @running().is_over() {
+    @announce(edit mail, words.ranking(@running()))
+    @race = none
+    return
+  }
+
+  while @running().shifts(@running().on_turn()).is_empty() {
+    @pass_for(edit mail, @running().on_turn(), ", who has no shift") catch _ {
+      panic("the player whose turn it is may pass")
+    }
+  }
+
+  @show_each(edit mail, words.turn)
+  seat = @seat_on_turn()
+  mail.tell(seat.client, words.prompt(@running().view(seat.name), @running().shifts(seat.name)))
+}
+
+fn Room.seat_on_turn(self) -> Seat {
+  @seats.first_where(seat => seat.name == @running().on_turn()) else panic("a rider has a seat")
 }
 
 pub table Refusal.explain(self) -> Str {
-  :name_taken => "someone at that table has that name"
-  :table_full => "that table is full"
+  :name_taken      => "someone at that table has that name"
+  :table_full      => "that table is full"
+  :too_few_players => "a game needs at least three players"
+  :game_running    => "a game is under way at that table"
+  :no_game         => "no game is under way"
 }

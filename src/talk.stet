@@ -5,8 +5,10 @@ import shared_state
 import tasks
 import server/listener
 import ./command
+import ./game
 import ./lobby { Shared }
 import ./room { ClientId }
+import ./words
 
 const max_line_size = 256
 const max_time_unseated = 10m
@@ -60,6 +62,7 @@ fn run_line(client: ClientId, line: [u8]) {
   } catch e {
     reason = match e {
       command.Mistake(mistake) => mistake.explain()
+      game.Refusal(refusal) => words.refusal(refusal)
       lobby.Refusal(refusal) => refusal.explain()
       room.Refusal(refusal) => refusal.explain()
     }

@@ -1,0 +1,116 @@
+import random
+
+// The clients' ids are their positions in this list.
+const everyone: List<Name> = ["ann", "bob", "cy", "di", "ed", "flo"]
+
+fn Mail.for_client(self, client: ClientId) -> Text {
+  @letters.filter(letter => letter.0 == client).map(letter => letter.1).join("")
+}
+
+fn started(edit mail: Mail, players: Int, seed: Int) -> Room {
+  var room = Room("main"), greetings = Mail {}
+  for client in 0..players { room.join(edit greetings, client, everyone[client]) }
+  room.start(edit mail, seed)
+  room
+}
+
+// Seed 1 deals three players a game that ann leads, uphill from 24/14.
+fn three_started() -> Room {
+  var mail = Mail {}
+  started(edit mail, 3, 1)
+}
+
+test "the deal shows a player their hand, the road, and their shifts if they lead" {
+  var mail = Mail {}
+  _ = started(edit mail, 3, 1)
+  expect mail.for_client(0) == """
+    start: the order of play is ann, bob, cy
+    hand: 10 12 12 14 18 22 24 30 30 32
+    road: Chapel Hill, uphill. Then comes Orchard Rise, uphill
+    turn: ann, to go lower than 24/14 (1.714)
+    cards: ann 10, bob 10, cy 10
+    hand: 10 12 12 14 18 22 24 30 30 32
+    shift: front 22    22/14 (1.571)
+    shift: rear 18     24/18 (1.333)
+    shift: both 22 14  22/14 (1.571)
+    shift: both 22 18  22/18 (1.222)
+    shift: both 24 18  24/18 (1.333)
+    shift: both 30 18  30/18 (1.667)
+    go: type one of those shifts, or pass
+
+    """
+}
+
+test "the table hears of plays, passes and a dropped chain" {
+  var room = three_started(), mail = Mail {}
+  room.play(edit mail, 0, :both(30, 18))
+  expect mail.for_client(2) == """
+    played: ann, both 30 18, for 30/18 (1.667)
+    turn: bob, to go lower than 30/18 (1.667)
+
+    """
+
+  room.pass(edit mail, 1)
+  room.pass(edit mail, 2)
+  mail = Mail {}
+  room.pass(edit mail, 0)
+  expect mail.for_client(2) == """
+    passed: ann
+    dropped: everyone has passed, and the chain comes off
+    road: Orchard Rise, uphill. Then comes Goat Track, uphill
+    turn: ann, to go lower than 26/18 (1.444)
+
+    """
+}
+
+test "a game goes on without those who leave, until one player is left" {
+  var room = three_started(), mail = Mail {}
+  room.leave(edit mail, 0)
+  expect mail.for_client(2)
+    == "left: ann\ntable: main has bob, cy\nturn: bob, to go lower than 24/14 (1.714)\n"
+
+  mail = Mail {}
+  room.leave(edit mail, 2)
+  expect mail.for_client(1) == """
+    left: cy
+    table: main has bob
+    rank: 1 bob
+    rank: 2 cy (left)
+    rank: 3 ann (left)
+    over: type start to play again
+
+    """
+  expect room.pass(edit mail, 1) fails :no_game
+}
+
+type Players = Int where min_players <= it <= max_players
+
+test "whatever players do, the turn rests with a seated player who has a shift, and hands are private" (
+  players: Players,
+  seed: Int,
+) {
+  var mail = Mail {}, rng = random.new(seed)
+  var room = started(edit mail, players, seed)
+  while room.race is not none {
+    for seat in room.seats {
+      own = words.hand(room.running().view(seat.name))
+      lines = mail.for_client(seat.client)
+      expect lines.lines().all(line => not line.starts_with("hand:") or line == own)
+      expect not lines.contains("shift:") or seat == room.seat_on_turn()
+    }
+
+    mail = Mail {}
+    seat = room.seat_on_turn()
+    shifts = room.running().shifts(seat.name)
+    expect not shifts.is_empty()
+    match rng.below(40) {
+      0 => room.leave(edit mail, room.seats[rng.below(room.seats.size)].client)
+      1..=8 => room.pass(edit mail, seat.client)
+      else => room.play(edit mail, seat.client, shifts[rng.below(shifts.size)])
+    }
+  }
+
+  for seat in room.seats {
+    expect mail.for_client(seat.client).count("rank: ") == players
+  }
+}
