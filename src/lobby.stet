@@ -19,6 +19,7 @@ data Client { room: Name? = none, outbox: Outbox = Outbox {} }
 
 // A table lasts only while someone sits at it, so the listener's limit on connections bounds both.
 pub type Lobby {
+  turn_time: Duration,
   clients: Table<ClientId, Client> = Table(),
   rooms: Table<Name, Room> = Table(),
   next_client: ClientId = 0,
@@ -29,7 +30,9 @@ fn Lobby.visit_tables(edit self, edit visitor: Visitor) {
   @rooms.visit(edit visitor)
 }
 
-pub fn new() -> SharedState<Lobby> { shared_state.new(Lobby {}, Lobby.visit_tables) }
+pub fn new(turn_time: Duration) -> SharedState<Lobby> {
+  shared_state.new(Lobby { turn_time }, Lobby.visit_tables)
+}
 
 pub fn output_signal(client: ClientId) -> tasks.Notify { output_added.derive(client) }
 
@@ -89,7 +92,7 @@ pub fn Lobby.run(edit self, edit tx: Tx, client: ClientId, command: Command) {
   match command {
     :join(player, name) => {
       if @is_seated(client) { fail Refusal.already_seated }
-      @rooms.get_or_insert(name, Room(name)).join(edit mail, client, player)
+      @rooms.get_or_insert(name, Room(name, @turn_time)).join(edit mail, client, player)
       @clients.at_to_edit(client).room = name
     }
     :start => @room_of(client).start(edit mail, seed: Random.below(Int.max_value()))
@@ -100,6 +103,30 @@ pub fn Lobby.run(edit self, edit tx: Tx, client: ClientId, command: Command) {
 
   @deliver(edit tx, mail)
   if command is :quit { @clients.at_to_edit(client).outbox.is_last = true }
+}
+
+fn Lobby.expire_turn(edit self, edit tx: Tx, name: Name, now: MonotonicTime) {
+  edit overdue = @rooms.get_to_edit(name) else return  // Everyone may have left since it was found.
+  var mail = Mail {}
+  if overdue.expire_turn(edit mail, now) is some(absent) { @unseat(edit mail, absent) }
+  @deliver(edit tx, mail)
+}
+
+// Ends the turns that have run out. This isn't left to the player's own task, which may be stuck
+// writing to a client that doesn't read.
+pub fn keep_time() {
+  while tasks.sleep(1s) is :woke {
+    now = Clock.monotonic()
+    overdue =
+      shared_state.read(Shared, state => state.rooms.keys_where((_, each) => each.is_overdue(now)))
+    for name in overdue {
+      tasks.isolated(() => {
+        shared_state.change(Shared, (state, tx) => state.expire_turn(edit tx, name, now))
+      }) catch why {
+        Log.line("couldn't end a turn at table {name}: {why}")
+      }
+    }
+  }
 }
 
 pub table Refusal.explain(self) -> Str {

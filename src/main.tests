@@ -139,6 +139,41 @@ test "when everyone sends the same shift at once, only the leader's is played" w
   })
 }
 
+test "a turn runs out after a minute, whatever refused plays its player sends" with scenarios {
+  with_server(() => {
+    (leader, _) = start_trio()
+    wait(55s)
+    expect send(leader, "both 10 10\n").starts_with("refused: ")
+    wait(6s)
+    expect receive(leader).starts_with("passed: {leader}, who ran out of time\n")
+  })
+}
+
+test "a table of silent players finishes, and those who lost their seats may rejoin"
+    with scenarios {
+  with_server(() => {
+    _ = start_trio()
+    wait(7m)
+    heard = trio.map(name => receive(name))
+    expect heard.count(text => text.contains("over: ")) == 1
+    for at, name in trio {
+      if heard[at].contains("over: ") { continue }
+      expect heard[at].ends_with("away: {name} has missed 2 turns in a row\nleft: {name}\n")
+      expect send(name, "join {name}\n").contains("joined: {name}\n")
+    }
+  })
+}
+
+test "hanging up in your turn hands it on at once" with scenarios {
+  with_server(() => {
+    (leader, _) = start_trio()
+    close(leader)
+    heard = trio.filter(name => name != leader).map(name => receive(name))
+    expect heard.all(text => text.starts_with("left: {leader}\n"))
+    expect heard.count(text => text.contains("go: ")) == 1
+  })
+}
+
 test "a typo keeps the connection, and an endless line doesn't" with scenarios {
   with_server(() => {
     connect("ann")

@@ -1,8 +1,10 @@
-// One table of players. It uses no port: what it has to say goes into the caller's Mail.
+// One table of players. What it has to say goes into the caller's Mail.
 import ./command { Name }
 import ./game { Game, View, max_players, min_players }
 import ./gear { Shift }
 import ./words
+
+const max_missed_turns = 2  // in a row, after which a player loses their seat
 
 pub type ClientId = Int
 pub type Refusal = name_taken | table_full | too_few_players | game_running | no_game
@@ -12,13 +14,19 @@ pub data Mail { letters: List<(ClientId, Text)> = [] }
 
 pub fn Mail.tell(edit self, client: ClientId, text: Str) { @letters.push((client, "{text}\n")) }
 
-data Seat { client: ClientId, name: Name }
+data Seat { client: ClientId, name: Name, missed_turns: Int = 0 }
 
 // `race` is the game that is under way. Everyone who is still racing in it has a seat.
-pub type Room { name: Name, seats: List<Seat> = [], race: Game? = none }
+pub type Room {
+  name: Name,
+  turn_time: Duration,
+  seats: List<Seat> = [],
+  race: Game? = none,
+  turn_ends: MonotonicTime? = none,
+}
   claim @seats.size <= max_players
 
-pub fn Room.new(name: Name) -> Room { Room { name } }
+pub fn Room.new(name: Name, turn_time: Duration) -> Room { Room { name, turn_time } }
 
 pub fn Room.is_empty(self) -> Bool { @seats.is_empty() }
 
@@ -72,6 +80,7 @@ fn Room.show_each(self, edit mail: Mail, describe: fn(View) -> Text) {
 pub fn Room.start(edit self, edit mail: Mail, seed: Int) fails Refusal {
   if @race is not none { fail Refusal.game_running }
   if @seats.size < min_players { fail Refusal.too_few_players }
+  for edit seat in @seats { seat.missed_turns = 0 }
   @race = game.deal(@seats.map(seat => seat.name), seed)
   @announce(edit mail, "start: the order of play is {@running().ranking().join(", ")}")
   @show_each(edit mail, words.hand)
@@ -82,6 +91,7 @@ pub fn Room.start(edit self, edit mail: Mail, seed: Int) fails Refusal {
 pub fn Room.play(edit self, edit mail: Mail, client: ClientId, shift: Shift) {
   name = @player(client)
   @running_to_edit().play(name, shift)
+  @seats[@seat_of(client)].missed_turns = 0
   @announce(edit mail, "played: {name}, {words.shift(shift)}, for {words.ratio(@running().gear)}")
   if not @running().is_racing(name) {
     @announce(edit mail, "finished: {name} takes place {@running().finished.size}")
@@ -92,7 +102,32 @@ pub fn Room.play(edit self, edit mail: Mail, client: ClientId, shift: Shift) {
 
 pub fn Room.pass(edit self, edit mail: Mail, client: ClientId) {
   @pass_for(edit mail, @player(client), "")
+  @seats[@seat_of(client)].missed_turns = 0
   @advance(edit mail)
+}
+
+pub fn Room.is_overdue(self, now: MonotonicTime) -> Bool { @turn_ends is some(end) and end <= now }
+
+// Passes for a player whose time has run out. If they've missed too many turns, it returns them
+// instead, for the caller to unseat.
+pub fn Room.expire_turn(edit self, edit mail: Mail, now: MonotonicTime) -> ClientId? {
+  if not @is_overdue(now) { return none }
+  Seat { client, name, missed_turns } = @seat_on_turn()
+  if missed_turns + 1 >= max_missed_turns {
+    @announce(edit mail, "away: {name} has missed {max_missed_turns} turns in a row")
+    return client
+  }
+
+  @seats[@seat_of(client)].missed_turns += 1
+  @force_pass(edit mail, ", who ran out of time")
+  @advance(edit mail)
+  none
+}
+
+fn Room.force_pass(edit self, edit mail: Mail, why: Str) {
+  @pass_for(edit mail, @running().on_turn(), why) catch _ {
+    panic("the player whose turn it is may pass")
+  }
 }
 
 fn Room.pass_for(edit self, edit mail: Mail, name: Name, why: Str) {
@@ -112,18 +147,18 @@ fn Room.advance(edit self, edit mail: Mail) {
   if @running().is_over() {
     @announce(edit mail, words.ranking(@running()))
     @race = none
+    @turn_ends = none
     return
   }
 
   while @running().shifts(@running().on_turn()).is_empty() {
-    @pass_for(edit mail, @running().on_turn(), ", who has no shift") catch _ {
-      panic("the player whose turn it is may pass")
-    }
+    @force_pass(edit mail, ", who has no shift")
   }
 
+  @turn_ends = Clock.monotonic() + @turn_time
   @show_each(edit mail, words.turn)
-  seat = @seat_on_turn()
-  mail.tell(seat.client, words.prompt(@running().view(seat.name), @running().shifts(seat.name)))
+  Seat { client, name, .. } = @seat_on_turn()
+  mail.tell(client, words.prompt(@running().view(name), @running().shifts(name), @turn_time))
 }
 
 fn Room.seat_on_turn(self) -> Seat {

@@ -1,4 +1,5 @@
 import random
+import tasks
 
 // The clients' ids are their positions in this list.
 const everyone: List<Name> = ["ann", "bob", "cy", "di", "ed", "flo"]
@@ -8,7 +9,7 @@ fn Mail.for_client(self, client: ClientId) -> Text {
 }
 
 fn started(edit mail: Mail, players: Int, seed: Int) -> Room {
-  var room = Room("main"), greetings = Mail {}
+  var room = Room("main", 60s), greetings = Mail {}
   for client in 0..players { room.join(edit greetings, client, everyone[client]) }
   room.start(edit mail, seed)
   room
@@ -36,7 +37,7 @@ test "the deal shows a player their hand, the road, and their shifts if they lea
     shift: both 22 18  22/18 (1.222)
     shift: both 24 18  24/18 (1.333)
     shift: both 30 18  30/18 (1.667)
-    go: type one of those shifts, or pass
+    go: type one of those shifts, or pass, within 60s
 
     """
 }
@@ -81,6 +82,36 @@ test "a game goes on without those who leave, until one player is left" {
 
     """
   expect room.pass(edit mail, 1) fails :no_game
+}
+
+// Lets the current turn run out, and returns who should lose their seat for it.
+fn Room.run_out(edit self) -> ClientId? {
+  var mail = Mail {}
+  _ = tasks.sleep(60s)
+  @expire_turn(edit mail, Clock.monotonic())
+}
+
+test "only missed turns in a row cost a seat" {
+  var room = three_started(), mail = Mail {}
+  expect room.run_out() is none  // ann
+  expect room.run_out() is none  // bob
+  expect room.run_out() is none  // cy, who then leads on the next road
+  room.pass(edit mail, 2)
+  room.play(edit mail, 0, :front(24))
+  expect room.run_out() == 1
+  room.leave(edit mail, 1)
+  expect room.run_out() is none  // cy
+  expect room.run_out() is none  // ann
+}
+
+test "a turn that has just been played doesn't cost the next player theirs" {
+  var room = three_started(), mail = Mail {}
+  _ = tasks.sleep(60s)
+  found_overdue = Clock.monotonic()
+  expect room.is_overdue(found_overdue)
+  room.pass(edit mail, 0)
+  expect room.expire_turn(edit mail, found_overdue) is none
+  expect room.seat_on_turn().name == "bob"
 }
 
 type Players = Int where min_players <= it <= max_players

@@ -34,9 +34,10 @@ pub fn cards(view: View) -> Text {
 pub fn hand(view: View) -> Text { "hand: {view.hand.map(card => "{card}").join(" ")}" }
 
 // What the player whose turn it is gets asked.
-pub fn prompt(view: View, shifts: [Shift]) -> Text {
+pub fn prompt(view: View, shifts: [Shift], time_left: Duration) -> Text {
   lines = shifts.map(each => "shift: {shift(each).pad_end(10)}  {ratio(view.gear.after(each))}\n")
-  "{cards(view)}\n{hand(view)}\n{lines.join("")}go: type one of those shifts, or pass"
+  question = "go: type one of those shifts, or pass, within {time_left.seconds()}s"
+  "{cards(view)}\n{hand(view)}\n{lines.join("")}{question}"
 }
 
 pub fn ranking(ended: Game) -> Text {

@@ -10,12 +10,12 @@ expect road(view) == "road: Chapel Hill, uphill. Then comes Pine Run, downhill"
 expect turn(view) == "turn: bob, to go lower than 24/14 (1.714)"
 
 test "a prompt lists each shift as it's typed, with the gear that it makes" {
-  expect prompt(view, [:front(22), :rear(16), :both(22, 16)]) == """
+  expect prompt(view, [:front(22), :rear(16), :both(22, 16)], 90s) == """
     cards: bob 2, cy 7, ann 1
     hand: 16 22
     shift: front 22    22/14 (1.571)
     shift: rear 16     24/16 (1.500)
     shift: both 22 16  22/16 (1.375)
-    go: type one of those shifts, or pass
+    go: type one of those shifts, or pass, within 90s
     """
 }
