@@ -4,7 +4,16 @@ import ./gear { Shift, Teeth }
 // Others see a name, so it can't hold anything that would pass for a message or upset a terminal.
 pub type Name = Text where 1 <= it.size <= 16 and it.bytes.all(c => c is 'a'..='z' | '0'..='9')
 
-pub type Command = join(player: Name, table_name: Name) | start | play(Shift) | pass | quit
+pub type Command =
+  | join(player: Name, table_name: Name)
+  | start
+  | play(Shift)
+  | pass
+  | look
+  | leave
+  | help
+  | quit
+
 pub type Mistake = unknown_command | bad_name | bad_card
 
 fn parse_name(word: Str) -> Name { Name.of(word) else fail Mistake.bad_name }
@@ -24,13 +33,16 @@ pub fn parse(line: [u8]) -> Command fails Mistake {
     ["rear", card] => :play(:rear(parse_card(card)))
     ["both", front, rear] => :play(:both(parse_card(front), parse_card(rear)))
     ["pass"] => :pass
+    ["look"] => :look
+    ["leave"] => :leave
+    ["help"] => :help
     ["quit"] => :quit
     else => fail Mistake.unknown_command
   }
 }
 
 pub table Mistake.explain(self) -> Str {
-  :unknown_command => "that isn't a command"
+  :unknown_command => "that isn't a command. Type help"
   :bad_name        => "a name is 1 to 16 letters (a to z) or digits"
   :bad_card        => "a card is an even number of teeth, from 10 to 32"
 }

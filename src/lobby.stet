@@ -4,6 +4,7 @@ import shared_state { SharedState, Table, Tx, Visitor }
 import tasks
 import ./command { Command, Name }
 import ./room { ClientId, Mail, Room }
+import ./words
 
 pub const max_outbox_size = 32 << 10  // A client that falls further behind is disconnected.
 const output_added = tasks.Notify.new()
@@ -98,6 +99,12 @@ pub fn Lobby.run(edit self, edit tx: Tx, client: ClientId, command: Command) {
     :start => @room_of(client).start(edit mail, seed: Random.below(Int.max_value()))
     :play(shift) => @room_of(client).play(edit mail, client, shift)
     :pass => @room_of(client).pass(edit mail, client)
+    :look => @room_of(client).look(edit mail, client)
+    :leave => {
+      if not @is_seated(client) { fail Refusal.not_seated }
+      @unseat(edit mail, client)
+    }
+    :help => mail.tell(client, words.help)
     :quit => mail.tell(client, "bye: thanks for riding")
   }
 

@@ -174,6 +174,40 @@ test "hanging up in your turn hands it on at once" with scenarios {
   })
 }
 
+test "a player can read the help, look at their table, and move to another" with scenarios {
+  with_server(() => {
+    seat(["ann", "bob"])
+    expect send("ann", "help\n").contains("by 6 teeth at most, and the two must total 34 to 50")
+    expect send("ann", "look\n") == "table: main has ann, bob\n"
+    connect("cy")
+    expect send("cy", "join cy\n").ends_with("ready: anyone may type start\n")
+    expect send("cy", "leave\nleave\n") == "left: cy\nrefused: join a table first\n"
+    expect send("cy", "join cy club\n") == "joined: cy\ntable: club has cy\n"
+  })
+}
+
+test "a refused play leaves the hand and the turn as they were" with scenarios {
+  with_server(() => {
+    (leader, prompt) = start_trio()
+    expect send(leader, "both 10 10\nboth 32 32\nfront 11\n").count("refused: ") == 3
+    looked = send(leader, "look\n")
+    expect lines_after(looked, "hand: ") == lines_after(prompt, "hand: ").last_items(1)
+    expect lines_after(looked, "shift: ") == lines_after(prompt, "shift: ")
+  })
+}
+
+test "a player who stops reading is dropped, and doesn't delay the table" with scenarios {
+  with_server(() => {
+    seat(["deaf", "ann"])
+    for _ in 0..40 {
+      expect send("ann", "leave\njoin ann\n".repeat(50)).count("joined: ann\n") == 50
+    }
+
+    wait(2m)
+    expect receive("ann") == "left: deaf\ntable: main has ann\n"
+  })
+}
+
 test "a typo keeps the connection, and an endless line doesn't" with scenarios {
   with_server(() => {
     connect("ann")

@@ -48,6 +48,7 @@ pub fn Room.join(edit self, edit mail: Mail, client: ClientId, name: Name) fails
   if @seats.any(seat => seat.name == name) { fail Refusal.name_taken }
   @seats.push(Seat { client, name })
   @announce(edit mail, "joined: {name}\n{@roll_call()}")
+  if @seats.size >= min_players { @announce(edit mail, "ready: anyone may type start") }
 }
 
 pub fn Room.leave(edit self, edit mail: Mail, client: ClientId) {
@@ -157,8 +158,27 @@ fn Room.advance(edit self, edit mail: Mail) {
 
   @turn_ends = Clock.monotonic() + @turn_time
   @show_each(edit mail, words.turn)
+  @prompt(edit mail, @turn_time)
+}
+
+fn Room.prompt(self, edit mail: Mail, time_left: Duration) {
   Seat { client, name, .. } = @seat_on_turn()
-  mail.tell(client, words.prompt(@running().view(name), @running().shifts(name), @turn_time))
+  mail.tell(client, words.prompt(@running().view(name), @running().shifts(name), time_left))
+}
+
+pub fn Room.look(self, edit mail: Mail, client: ClientId) {
+  mail.tell(client, @roll_call())
+  turn_ends = @turn_ends else return
+  name = @seats[@seat_of(client)].name
+  view = @running().view(name)
+  mail.tell(client, "{words.road(view)}\n{words.turn(view)}")
+  if name == @running().on_turn() {
+    // A turn may be up to a second overdue before it's ended.
+    return @prompt(edit mail, max(turn_ends - Clock.monotonic(), 0s))
+  }
+
+  mail.tell(client, words.cards(view))
+  if @running().is_racing(name) { mail.tell(client, words.hand(view)) }
 }
 
 fn Room.seat_on_turn(self) -> Seat {

@@ -114,6 +114,27 @@ test "a turn that has just been played doesn't cost the next player theirs" {
   expect room.seat_on_turn().name == "bob"
 }
 
+test "look shows the shifts and the time left only to the player whose turn it is" {
+  var room = three_started(), mail = Mail {}
+  room.play(edit mail, 0, :both(30, 18))
+  _ = tasks.sleep(20s)
+  mail = Mail {}
+  room.look(edit mail, 0)
+  expect mail.for_client(0) == """
+    table: main has ann, bob, cy
+    road: Chapel Hill, uphill. Then comes Orchard Rise, uphill
+    turn: bob, to go lower than 30/18 (1.667)
+    cards: bob 10, cy 10, ann 8
+    hand: 10 12 12 14 22 24 30 32
+
+    """
+  expect mail.for_client(1) == ""
+
+  room.look(edit mail, 1)
+  expect mail.for_client(1).contains("shift: both 30 20  30/20 (1.500)\n")
+  expect mail.for_client(1).ends_with("within 40s\n")
+}
+
 type Players = Int where min_players <= it <= max_players
 
 test "whatever players do, the turn rests with a seated player who has a shift, and hands are private" (
@@ -123,6 +144,7 @@ test "whatever players do, the turn rests with a seated player who has a shift, 
   var mail = Mail {}, rng = random.new(seed)
   var room = started(edit mail, players, seed)
   while room.race is not none {
+    for seat in room.seats { room.look(edit mail, seat.client) }
     for seat in room.seats {
       own = words.hand(room.running().view(seat.name))
       lines = mail.for_client(seat.client)

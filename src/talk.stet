@@ -12,7 +12,7 @@ import ./words
 
 const max_line_size = 256
 const max_time_unseated = 10m
-const welcome = "welcome: this is One Gear Higher. Type join NAME"
+const welcome = "welcome: this is One Gear Higher. Type join NAME, or help"
 
 pub const options: listener.Options = listener.Options {
   shutdown_timeout: 4s,

@@ -2,6 +2,20 @@
 import ./game { Game, View }
 import ./gear { Gear, Shift, Slope, max_chain, max_jump, min_chain }
 
+pub const help: Text = """
+  help: Be the first to empty your hand. A card is a sprocket, and a gear is front/rear.
+  help: Replace one wheel or both, to go higher downhill or lower uphill. Equal won't do.
+  help: A wheel may change by {max_jump} teeth at most, and the two must total {min_chain} to {max_chain}.
+  help: When everyone passes in a row, the chain drops and the next road begins.
+  help:   join NAME [TABLE]   sit at a table, which is main unless you name one
+  help:   start               deal to the three to six players at your table
+  help:   front N, rear N     put a card on that wheel
+  help:   both FRONT REAR     put a card on each
+  help:   pass                play nothing this turn
+  help:   look                show the road, the gear, your hand and your shifts
+  help:   leave, quit         leave the table, or the server
+  """
+
 pub fn ratio(shown: Gear) -> Text { "{shown.front}/{shown.rear} ({shown.decimal()})" }
 
 // A shift as it's typed.
