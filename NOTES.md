@@ -21,3 +21,18 @@ SPEC.md is a brief, so these were decided here. Each is the owner's to change.
 5. Whoever empties their hand first ranks first, and everyone who was dealt in is ranked once.
 6. Nobody else is shown my hand.
 7. Nobody can hold up a game by going silent, hanging up or not reading, and no hand can jam it.
+
+## Other rules that a player would notice
+- The order of play is drawn afresh for each game. The road deck is shuffled once, and goes round.
+- A card may replace a wheel of its own size, as long as the other wheel's card beats the gear.
+- Everyone is told when the server passes for a player with no shift, and how many cards each holds.
+- A turn that runs out is a pass. Missing two of your turns in a row costs you your seat, but not
+  your connection. Refused plays and `look` don't restart the timer.
+- Leaving, hanging up or losing your seat takes you out of the game for good, and ranks you below all
+  who stay longer. If your hand was already empty, you keep your place.
+- Nobody can join a table during a game. Players stay seated afterwards, and anyone may start another.
+- Names of players and tables are 1 to 16 ASCII letters or digits, and case is ignored. A player's
+  name only has to be unique at their table. Anyone who knows a table's name may join it.
+- A mistyped command is refused, and a blank line is ignored. The connection is closed after a line of
+  over 256 bytes, ten silent minutes without a seat, or falling far behind in reading (32 KB queued,
+  or a minute without taking any).
