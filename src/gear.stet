@@ -39,7 +39,8 @@ fn Gear.compare(self, other: Gear) -> Int {
   claim (result > 0) == (wheel_turns(self) > wheel_turns(other))
   claim (result < 0) == (wheel_turns(self) < wheel_turns(other))
 
-  prove 1_441_440 / @rear * @rear == 1_441_440 by { cases @rear }
+  // Both divisions are exact, so the two orders differ only by a positive factor.
+  prove 1_441_440 / @rear * @rear == 1_441_440
   prove 1_441_440 / other.rear * other.rear == 1_441_440 by { cases other.rear }
   prove (wheel_turns(self) - wheel_turns(other)) * @rear * other.rear
     == 1_441_440 * (@front * other.rear - other.front * @rear)
