@@ -62,6 +62,9 @@ pub fn Game.road(self) -> Road { @roads[0] }
 
 // Best first. The order of those who are still racing means nothing until the game is over.
 pub fn Game.ranking(self) -> List<Name> {
+  claim result.size == @finished.size + @racing.size + @abandoned.size
+  claim every at, name in @finished { result[at] == name }
+  claim every at, name in @abandoned { result[result.size - @abandoned.size + at] == name }
   claim every name: Name { result.count(each => each == name) == @times_ranked(name) }
 
   @finished + @racing.map(rider => rider.name) + @abandoned
