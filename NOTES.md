@@ -30,6 +30,7 @@ SPEC.md is a brief, so these were decided here. Each is the owner's to change.
   your connection. Refused plays and `look` don't restart the timer.
 - Leaving, hanging up or losing your seat takes you out of the game for good, and ranks you below all
   who stay longer. If your hand was already empty, you keep your place.
+- If the only player who hasn't passed leaves, the chain drops, and the last to pass still leads.
 - Nobody can join a table during a game. Players stay seated afterwards, and anyone may start another.
 - Names of players and tables are 1 to 16 ASCII letters or digits, and case is ignored. A player's
   name only has to be unique at their table. Anyone who knows a table's name may join it.

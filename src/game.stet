@@ -176,7 +176,8 @@ fn Game.drop_chain(edit self) {
 }
 
 // Takes a rider out of the race, in any turn, and gives them the worst place that is still free.
-// Returns whether the chain dropped, because theirs was the only pass that was missing.
+// Returns whether the chain dropped, because theirs was the only pass that was missing. Then the
+// rider who passed last leads.
 pub fn Game.abandon(edit self, name: Name) -> Bool {
   require not @is_over(), @is_racing(name)
   claim @finished == old @finished and @abandoned == [name] + old @abandoned
@@ -195,6 +196,7 @@ pub fn Game.abandon(edit self, name: Name) -> Bool {
 
   @passes = 0
   if @is_over() { return false }
+  @racing.insert(0, @racing.remove(@racing.size - 1))
   @drop_chain()
   true
 }

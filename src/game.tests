@@ -78,12 +78,12 @@ test "the pass of a player who leaves doesn't count for someone else" {
   expect game.pass("di")
 }
 
-test "the chain drops when the only player who hasn't passed leaves" {
+test "the chain drops when the only player who hasn't passed leaves, and the last to pass leads" {
   var game = with_hands([[22], [24], [26]])
   expect not game.pass("ann")
   expect not game.pass("bob")
   expect game.abandon("cy")
-  expect game.on_turn() == "ann" and game.road() == :chapel_hill
+  expect game.on_turn() == "bob" and game.road() == :chapel_hill
 }
 
 test "a view has the player's own cards, and only the number of the others'" {
@@ -121,11 +121,11 @@ test "a game ends if everyone plays when they can" (players: Players, seed: Int)
 
 type Step = shift(u8) | pass | leave(u8)
 
-// The model keeps the seats in a fixed ring, and remembers by name who has passed.
+// The model keeps the seats in a fixed ring, and remembers by name who has passed, in order.
 test "turns, dropped chains and places agree with a plain model" (seed: Int, steps: List<Step>) {
   var game = deal(everyone, seed)
   ring = game.ranking()
-  var turn = 0, passed = Set<Name>(), cards = Map.of(ring, name => (name, 10))
+  var turn = 0, passed = List<Name>(), cards = Map.of(ring, name => (name, 10))
   var places = Map<Name, Int>(), best = 0, worst = 5
   for step in steps {
     name = ring[turn]
@@ -136,7 +136,7 @@ test "turns, dropped chains and places agree with a plain model" (seed: Int, ste
         if shifts.is_empty() { continue }
         shift = shifts[Int(pick) % shifts.size]
         game.play(name, shift)
-        passed = Set()
+        passed = []
         cards[name] -= if shift is :both(_, _) { 2 } else { 1 }
         if cards[name] == 0 {
           places[name] = best
@@ -145,12 +145,13 @@ test "turns, dropped chains and places agree with a plain model" (seed: Int, ste
       }
       :pass => {
         dropped = game.pass(name)
-        passed.add(name)
+        passed.push(name)
       }
       :leave(pick) => {
         leaver = ring[pick % 6]
         if places.has(leaver) { continue }
         dropped = game.abandon(leaver)
+        passed.retain(each => each != leaver)
         places[leaver] = worst
         worst -= 1
         has_moved = false
@@ -162,7 +163,13 @@ test "turns, dropped chains and places agree with a plain model" (seed: Int, ste
     if game.is_over() { return }
 
     expect dropped == ring.all(each => places.has(each) or passed.has(each))
-    if dropped { passed = Set() } else if has_moved { turn = (turn + 1) % 6 }
+    if dropped {
+      turn = ring.find(passed[passed.size - 1]) else panic("everyone is in the ring")
+      passed = []
+    } else if has_moved {
+      turn = (turn + 1) % 6
+    }
+
     while places.has(ring[turn]) { turn = (turn + 1) % 6 }
     expect game.on_turn() == ring[turn]
   }

@@ -84,6 +84,22 @@ test "a game goes on without those who leave, until one player is left" {
   expect room.pass(edit mail, 1) fails :no_game
 }
 
+test "whoever passed last leads, when it's a leaver who drops the chain" {
+  var room = three_started(), mail = Mail {}
+  room.pass(edit mail, 0)
+  room.pass(edit mail, 1)
+  mail = Mail {}
+  room.leave(edit mail, 2)
+  expect mail.for_client(0) == """
+    left: cy
+    table: main has ann, bob
+    dropped: everyone has passed, and the chain comes off
+    road: Orchard Rise, uphill. Then comes Goat Track, uphill
+    turn: bob, to go lower than 26/18 (1.444)
+
+    """
+}
+
 // Lets the current turn run out, and returns who should lose their seat for it.
 fn Room.run_out(edit self) -> ClientId? {
   var mail = Mail {}
