@@ -24,12 +24,14 @@ pub type Game {
 }
   claim @racing.size >= 1 and @roads.size >= 2
   claim 0 <= @passes < @racing.size
+  claim @racing.all_distinct(rider => rider.name)
   // The chain on the table always fits.
   claim 34 <= @gear.front + @gear.rear <= 50
 
 // The seed decides the order of play, the hands and the order of the roads.
 pub fn deal(names: [Name], seed: Int) -> Game {
   require min_players <= names.size <= max_players
+  proved require names.all_distinct(name => name)
   claim every name: Name {
     result.times_ranked(name) == names.count(each => each == name)
   }
@@ -45,6 +47,7 @@ pub fn deal(names: [Name], seed: Int) -> Game {
     hand: cards[at * hand_size..(at + 1) * hand_size].sorted(),
   })
 
+  proof permutation_distinct(order, names, name => name)
   prove racing.map(rider => rider.name) == order
   prove every name: Name {
     racing.count(rider => rider.name == name) == order.count(each => each == name)
@@ -75,6 +78,9 @@ spec fn Game.times_ranked(self, name: Name) -> Int {
     + @racing.count(rider => rider.name == name)
     + @abandoned.count(each => each == name)
 }
+
+// Those who have passed since the last shift on this road, from the first to do so.
+spec fn Game.passers(self) -> [Rider] { @racing[@racing.size - @passes..] }
 
 pub fn Game.is_racing(self, name: Name) -> Bool { @racing.any(rider => rider.name == name) }
 
@@ -153,6 +159,7 @@ pub fn Game.pass(edit self, name: Name) -> Bool fails Refusal {
 
   claim if succeeds and not result {
     @racing == (old @racing)[1..] + [(old @racing)[0]]
+      and @passers() == (old self).passers() + [(old @racing)[0]]
       and @passes == old @passes + 1
       and @roads == old @roads
       and @gear == old @gear
@@ -183,6 +190,22 @@ pub fn Game.abandon(edit self, name: Name) -> Bool {
   claim @finished == old @finished and @abandoned == [name] + old @abandoned
   claim every rider in @racing { (old @racing).has(rider) }
   claim every anyone: Name { @times_ranked(anyone) == (old self).times_ranked(anyone) }
+  spec others = (old @racing).filter(rider => rider.name != name)
+  spec passers = (old self).passers().filter(rider => rider.name != name)
+  claim result == (others.size > 1 and passers.size == others.size)
+
+  // The others keep their order and their hands, so the turn moves only if it was the leaver's.
+  claim if not result {
+    @racing == others and @roads == old @roads and @gear == old @gear
+  }
+
+  claim if not @is_over() and not result { @passers() == passers }
+  claim if result {
+    @racing == [passers[passers.size - 1]] + others[..others.size - 1]
+      and @passes == 0
+      and @roads == (old @roads)[1..] + [(old @roads)[0]]
+      and @gear == @roads[0].start()
+  }
 
   at = @racing.find_where(rider => rider.name == name) else panic("the rider is racing")
   had_passed = at >= @racing.size - @passes

@@ -25,6 +25,7 @@ pub type Room {
   turn_ends: MonotonicTime? = none,
 }
   claim @seats.size <= max_players
+  claim @seats.all_distinct(seat => seat.name)
 
 pub fn Room.new(name: Name, turn_time: Duration) -> Room { Room { name, turn_time } }
 
