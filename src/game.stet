@@ -91,11 +91,23 @@ spec fn Game.allows(self, name: Name, shift: Shift) -> Bool {
     and gear.is_legal(@gear, @gear.after(shift), @roads[0].slope)
 }
 
+// Whether this is a true reason to refuse the shift. Out of turn, no other reason is given.
+spec fn Game.may_refuse(self, name: Name, shift: Shift, reason: Refusal) -> Bool {
+  has_turn = @racing.size > 1 and @racing[0].name == name
+  match reason {
+    :not_your_turn => not has_turn
+    :not_in_hand => has_turn and not hand.can_pay(@racing[0].hand, shift)
+    :illegal(fault) =>
+      has_turn and gear.is_at_fault(@gear, @gear.after(shift), @roads[0].slope, fault)
+  }
+}
+
 fn Game.is_turn_of(self, name: Name) -> Bool { not @is_over() and @on_turn() == name }
 
 // What this player may play right now, which is nothing if it isn't their turn.
 pub fn Game.shifts(self, name: Name) -> List<Shift> {
   claim every shift: Shift { result.has(shift) == @allows(name, shift) }
+  claim result.all_distinct(shift => shift)
 
   if not @is_turn_of(name) { return [] }
   hand.legal_shifts(@racing[0].hand, @gear, @road().slope)
@@ -103,6 +115,7 @@ pub fn Game.shifts(self, name: Name) -> List<Shift> {
 
 pub fn Game.play(edit self, name: Name, shift: Shift) fails Refusal {
   claim succeeds == (old self).allows(name, shift)
+  claim if fails Refusal(reason) { (old self).may_refuse(name, shift, reason) }
   claim @abandoned == old @abandoned
   claim every anyone: Name { @times_ranked(anyone) == (old self).times_ranked(anyone) }
   claim if fails { identical(self, old self) }
@@ -147,6 +160,7 @@ pub fn Game.play(edit self, name: Name, shift: Shift) fails Refusal {
 pub fn Game.pass(edit self, name: Name) -> Bool fails Refusal {
   claim succeeds == (old @racing.size > 1 and (old @racing)[0].name == name)
   claim if fails { identical(self, old self) }
+  claim succeeds or fails :not_your_turn
   claim if succeeds { result == (old @passes + 1 == old @racing.size) }
   claim @finished == old @finished and @abandoned == old @abandoned
   claim every anyone: Name { @times_ranked(anyone) == (old self).times_ranked(anyone) }

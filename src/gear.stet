@@ -32,6 +32,20 @@ pub spec fn is_legal(from: Gear, to: Gear, slope: Slope) -> Bool {
     and 34 <= to.front + to.rear <= 50
 }
 
+// Whether what a player is told about this fault is true of their shift.
+pub spec fn is_at_fault(from: Gear, to: Gear, slope: Slope, reason: Fault) -> Bool {
+  match reason {
+    :jump_too_far => not (-6 <= to.front - from.front <= 6 and -6 <= to.rear - from.rear <= 6)
+    :chain_too_tight => to.front + to.rear > 50
+    :chain_too_slack => to.front + to.rear < 34
+    :same_ratio => wheel_turns(to) == wheel_turns(from)
+    :wrong_way => match slope {
+      :downhill => wheel_turns(to) < wheel_turns(from)
+      :uphill => wheel_turns(to) > wheel_turns(from)
+    }
+  }
+}
+
 pub fn Gear.chain(self) -> Int { @front + @rear }
 
 // Positive if this gear is higher than the other, negative if it's lower, and 0 for equal ratios.
@@ -64,6 +78,7 @@ pub fn Gear.after(self, shift: Shift) -> Gear {
 // Says why the bicycle can't go from one gear to the other on this slope, or none if it can.
 pub fn fault(from: Gear, to: Gear, slope: Slope) -> Fault? {
   claim (result is none) == is_legal(from, to, slope)
+  claim if result is some(reason) { is_at_fault(from, to, slope, reason) }
 
   jump = max((to.front - from.front).abs(), (to.rear - from.rear).abs())
   if jump > max_jump { return :jump_too_far }

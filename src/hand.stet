@@ -57,6 +57,7 @@ pub fn pay(edit hand: List<Teeth>, shift: Shift) {
 
 fn every_shift() -> List<Shift> {
   claim every shift: Shift { result.has(shift) }
+  claim result.all_distinct(shift => shift)
 
   fronts = gear.sizes.map(card => Shift.front(card))
   rears = gear.sizes.map(card => Shift.rear(card))
@@ -68,6 +69,8 @@ pub fn legal_shifts(hand: [Teeth], from: Gear, slope: Slope) -> List<Shift> {
   claim every shift: Shift {
     result.has(shift) == (can_pay(hand, shift) and gear.is_legal(from, from.after(shift), slope))
   }
+
+  claim result.all_distinct(shift => shift)
 
   every_shift().filter(shift => {
     holds(hand, shift) and gear.fault(from, from.after(shift), slope) is none
