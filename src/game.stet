@@ -25,6 +25,8 @@ pub type Game {
   claim @racing.size >= 1 and @roads.size >= 2
   claim 0 <= @passes < @racing.size
   claim @racing.all_distinct(rider => rider.name)
+  claim every rider in @racing { not rider.hand.is_empty() }
+  claim every road: Road { @roads.has(road) }
   // The chain on the table always fits.
   claim 34 <= @gear.front + @gear.rear <= 50
 
@@ -35,6 +37,10 @@ pub fn deal(names: [Name], seed: Int) -> Game {
   claim every name: Name {
     result.times_ranked(name) == names.count(each => each == name)
   }
+
+  claim result.racing.size == names.size and result.passes == 0
+  claim every rider in result.racing { rider.hand.size == 10 }
+  claim result.gear == result.roads[0].start()
 
   var rng = random.new(seed), order = copy names, roads = copy Road.all[..]
   var cards = gear.sizes.flat_map(size => List.filled(copies_of_each_size, size))
@@ -248,6 +254,14 @@ pub data View {
 }
 
 pub fn Game.view(self, name: Name) -> View {
+  claim every rider in @racing { rider.name != name or result.hand == rider.hand }
+  claim @is_racing(name) or result.hand.is_empty()
+  claim result.road == @roads[0] and result.next_road == @roads[1] and result.gear == @gear
+  claim result.hand_sizes.size == @racing.size
+  claim every at, rider in @racing {
+    result.hand_sizes[at].0 == rider.name and result.hand_sizes[at].1 == rider.hand.size
+  }
+
   View {
     road: @road(),
     next_road: @roads[1],

@@ -2,9 +2,10 @@ const everyone: List<Name> = ["ann", "bob", "cy", "di", "ed", "flo"]
 
 // A game on Mill Lane, downhill from 20/20, with ann to play. Chapel Hill comes next.
 fn with_hands(hands: [List<Teeth>]) -> Game {
+  first: List<Road> = [:mill_lane, :chapel_hill]
   Game {
     racing: List.filled_by(hands.size, at => Rider { name: everyone[at], hand: hands[at] }),
-    roads: [:mill_lane, :chapel_hill],
+    roads: first + Road.all.filter(road => not first.has(road)),
     gear: Road.mill_lane.start(),
   }
 }
