@@ -3,7 +3,7 @@ import random
 import ./command { Name }
 import ./gear { Fault, Gear, Shift, Teeth }
 import ./hand
-import ./road { Road }
+import ./road { Road, Route }
 
 pub const min_players = 3
 pub const max_players = 6
@@ -22,7 +22,7 @@ pub type Game {
   pub readonly gear: Gear,
   passes: Int = 0,  // how many at the end of `racing` have just passed
 }
-  claim @racing.size >= 1 and @roads.size >= 2
+  claim 1 <= @racing.size <= 6 and @roads.size == 12
   claim 0 <= @passes < @racing.size
   claim @racing.all_distinct(rider => rider.name)
   claim every rider in @racing { not rider.hand.is_empty() }
@@ -68,6 +68,8 @@ pub fn Game.is_over(self) -> Bool { @racing.size == 1 }
 pub fn Game.on_turn(self) -> Name { @racing[0].name }
 
 pub fn Game.road(self) -> Road { @roads[0] }
+
+pub fn Game.route(self) -> Route { Route { road: @roads[0], next: @roads[1] } }
 
 // Best first. The order of those who are still racing means nothing until the game is over.
 pub fn Game.ranking(self) -> List<Name> {
@@ -202,6 +204,58 @@ fn Game.drop_chain(edit self) {
   @passes = 0
 }
 
+// Whether the game is going on, and the rider whose turn it is has a shift to play.
+pub fn Game.offers_shift(self) -> Bool {
+  claim result == any shift: Shift { @allows(@racing[0].name, shift) }
+
+  not @shifts(@on_turn()).is_empty()
+}
+
+// A pass that the server made. If it dropped the chain, there's a new route.
+pub data ForcedPass { name: Name, new_route: Route? }
+
+// Passes for each rider who has no shift, until the turn rests with one who has. That takes at most
+// the rest of this road and one round of the deck, which is 13 roads for six riders.
+pub fn Game.pass_while_stuck(edit self) -> List<ForcedPass> {
+  require not @is_over()
+  claim terminates
+  claim never panics
+  claim @offers_shift() and result.size <= 13 * 6
+  claim before Game.pass(stuck, _) { not stuck.offers_shift() }
+  claim @racing.size == old @racing.size and every rider in @racing { (old @racing).has(rider) }
+  claim @finished == old @finished and @abandoned == old @abandoned
+
+  // One rider's first card opens the road `goal`. The chain drops `drops_left` more times before
+  // that road begins, and it can't drop again without the turn coming to that rider.
+  spec rider = @racing[0]
+  spec card = rider.hand[0]
+  spec goal = road.opened_by(card)
+  spec var at = 0
+  spec var drops_left = if @roads[0] == goal { 12 } else { @roads.find(goal) else 0 }
+  var forced = List<ForcedPass>()
+  while not @offers_shift() {
+    invariant @racing.size == old @racing.size and every each in @racing { (old @racing).has(each) }
+    invariant @finished == old @finished and @abandoned == old @abandoned
+    invariant 0 <= at < @racing.size and @racing[at] == rider
+    invariant 0 <= drops_left <= 12 and @roads[drops_left % 12] == goal
+    invariant drops_left > 0 or (@gear == goal.start() and at < @racing.size - @passes)
+    invariant forced.size + 6 * drops_left + @racing.size - @passes <= 13 * 6
+    decreases 13 * 6 - forced.size
+
+    prove if drops_left == 0 and at == 0 {
+      @allows(rider.name, :front(card)) or @allows(rider.name, :rear(card))
+    }
+
+    name = @on_turn()
+    has_dropped = @pass(name) catch _ { panic("the rider whose turn it is may pass") }
+    forced.push(ForcedPass { name, new_route: if has_dropped { @route() } else { none } })
+    spec drops_left -= Int(has_dropped)
+    spec at = if has_dropped { at } else if at == 0 { @racing.size - 1 } else { at - 1 }
+  }
+
+  forced
+}
+
 // Takes a rider out of the race, in any turn, and gives them the worst place that is still free.
 // Returns whether the chain dropped, because theirs was the only pass that was missing. Then the
 // rider who passed last leads.
@@ -246,8 +300,7 @@ pub fn Game.abandon(edit self, name: Name) -> Bool {
 
 // All that one player may know. Other modules can reach a hand only through this and `shifts`.
 pub data View {
-  road: Road,
-  next_road: Road,
+  route: Route,
   gear: Gear,
   hand_sizes: List<(Name, Int)>,  // of those who are racing, from whose turn it is
   hand: List<Teeth>,
@@ -256,15 +309,14 @@ pub data View {
 pub fn Game.view(self, name: Name) -> View {
   claim every rider in @racing { rider.name != name or result.hand == rider.hand }
   claim @is_racing(name) or result.hand.is_empty()
-  claim result.road == @roads[0] and result.next_road == @roads[1] and result.gear == @gear
+  claim result.route.road == @roads[0] and result.route.next == @roads[1] and result.gear == @gear
   claim result.hand_sizes.size == @racing.size
   claim every at, rider in @racing {
     result.hand_sizes[at].0 == rider.name and result.hand_sizes[at].1 == rider.hand.size
   }
 
   View {
-    road: @road(),
-    next_road: @roads[1],
+    route: @route(),
     gear: @gear,
     hand_sizes: @racing.map(rider => (rider.name, Int(rider.hand.size))),
     hand: match @racing.find_where(rider => rider.name == name) {

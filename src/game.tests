@@ -87,12 +87,25 @@ test "the chain drops when the only player who hasn't passed leaves, and the las
   expect game.on_turn() == "bob" and game.road() == :chapel_hill
 }
 
+test "the server passes for riders with no shift, over as many roads as it takes" {
+  var game = with_hands([[32], [32], [32]])
+  forced = game.pass_while_stuck()
+  expect forced[..4] == [
+    ForcedPass { name: "ann", new_route: none },
+    ForcedPass { name: "bob", new_route: none },
+    ForcedPass { name: "cy", new_route: Route { road: :chapel_hill, next: :summit_drop } },
+    ForcedPass { name: "cy", new_route: none },
+  ]
+
+  expect forced.size == 6 * 3 and game.road() == :harbor_dash
+  expect game.pass_while_stuck() == []
+}
+
 test "a view has the player's own cards, and only the number of the others'" {
   var game = with_hands([[22], [12, 24], [26, 28, 30]])
   game.play("ann", :front(22))
   expect game.view("cy") == View {
-    road: :mill_lane,
-    next_road: :chapel_hill,
+    route: Route { road: :mill_lane, next: :chapel_hill },
     gear: Gear { front: 22, rear: 20 },
     hand_sizes: [("bob", 2), ("cy", 3)],
     hand: [26, 28, 30],

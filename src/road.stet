@@ -22,11 +22,18 @@ pub fn Road.start(self) -> Gear {
   Gear { front: @front, rear: @rear }
 }
 
-fn Road.opens_with(self, card: Teeth) -> Bool {
+// The road that the bicycle is on, and the one that comes after it.
+pub data Route { road: Road, next: Road }
+
+pub fn Road.opens_with(self, card: Teeth) -> Bool {
   gear.fault(@start(), @start().after(:front(card)), @slope) is none
     or gear.fault(@start(), @start().after(:rear(card)), @slope) is none
 }
 
 // Any card can be played by itself at the start of some road. The deck goes round, so no hand can
 // be stuck for good. This is easy to break: most sets of starting gears strand the 10 or the 32.
-claim every card: Teeth { Road.all.any(road => road.opens_with(card)) }
+pub spec fn opened_by(card: Teeth) -> Road {
+  claim result.opens_with(card)
+
+  Road.all.first_where(road => road.opens_with(card)) else :mill_lane
+}

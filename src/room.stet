@@ -86,7 +86,7 @@ pub fn Room.start(edit self, edit mail: Mail, seed: Int) fails Refusal {
   @race = game.deal(@seats.map(seat => seat.name), seed)
   @announce(edit mail, "start: the order of play is {@running().ranking().join(", ")}")
   @show_each(edit mail, words.hand)
-  @show_each(edit mail, words.road)
+  @announce(edit mail, words.route(@running().route()))
   @advance(edit mail)
 }
 
@@ -139,12 +139,10 @@ fn Room.pass_for(edit self, edit mail: Mail, name: Name, why: Str) {
 }
 
 fn Room.announce_dropped_chain(self, edit mail: Mail) {
-  @announce(edit mail, "dropped: everyone has passed, and the chain comes off")
-  @show_each(edit mail, words.road)
+  @announce(edit mail, words.dropped_chain(@running().route()))
 }
 
-// Ends the game, or else goes on to the next player who has a choice to make. That takes at most
-// one round of the road deck, since every card opens some road.
+// Ends the game, or else goes on to the next player who has a choice to make.
 fn Room.advance(edit self, edit mail: Mail) {
   if @running().is_over() {
     @announce(edit mail, words.ranking(@running()))
@@ -153,10 +151,8 @@ fn Room.advance(edit self, edit mail: Mail) {
     return
   }
 
-  while @running().shifts(@running().on_turn()).is_empty() {
-    @force_pass(edit mail, ", who has no shift")
-  }
-
+  forced = @running_to_edit().pass_while_stuck()
+  if not forced.is_empty() { @announce(edit mail, words.forced_passes(forced)) }
   @turn_ends = Clock.monotonic() + @turn_time
   @show_each(edit mail, words.turn)
   @prompt(edit mail, @turn_time)
@@ -172,7 +168,7 @@ pub fn Room.look(self, edit mail: Mail, client: ClientId) {
   turn_ends = @turn_ends else return
   name = @seats[@seat_of(client)].name
   view = @running().view(name)
-  mail.tell(client, "{words.road(view)}\n{words.turn(view)}")
+  mail.tell(client, "{words.route(view.route)}\n{words.turn(view)}")
   if name == @running().on_turn() {
     // A turn may be up to a second overdue before it's ended.
     return @prompt(edit mail, max(turn_ends - Clock.monotonic(), 0s))

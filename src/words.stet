@@ -1,6 +1,7 @@
 // How the game reads to a player. Every line begins with a word and a colon, for clients to go by.
-import ./game { Game, View }
+import ./game { ForcedPass, Game, View }
 import ./gear { Gear, Shift, Slope, max_chain, max_jump, min_chain }
+import ./road { Route }
 
 pub const help: Text = """
   help: Be the first to empty your hand. A card is a sprocket, and a gear is front/rear.
@@ -32,13 +33,26 @@ table direction(slope: Slope) -> Str {
   :uphill   => "lower"
 }
 
-pub fn road(view: View) -> Text {
-  here = "{view.road.title}, {view.road.slope.name}"
-  "road: {here}. Then comes {view.next_road.title}, {view.next_road.slope.name}"
+pub fn route(shown: Route) -> Text {
+  here = "{shown.road.title}, {shown.road.slope.name}"
+  "road: {here}. Then comes {shown.next.title}, {shown.next.slope.name}"
+}
+
+pub fn dropped_chain(new_route: Route) -> Text {
+  "dropped: everyone has passed, and the chain comes off\n{route(new_route)}"
+}
+
+pub fn forced_passes(passes: [ForcedPass]) -> Text {
+  passes
+    .map(pass => {
+      line = "passed: {pass.name}, who has no shift"
+      if pass.new_route is some(new_route) { "{line}\n{dropped_chain(new_route)}" } else { line }
+    })
+    .join("\n")
 }
 
 pub fn turn(view: View) -> Text {
-  "turn: {view.hand_sizes[0].0}, to go {direction(view.road.slope)} than {ratio(view.gear)}"
+  "turn: {view.hand_sizes[0].0}, to go {direction(view.route.road.slope)} than {ratio(view.gear)}"
 }
 
 pub fn cards(view: View) -> Text {

@@ -1,13 +1,26 @@
 const view = View {
-  road: :chapel_hill,
-  next_road: :pine_run,
+  route: Route { road: :chapel_hill, next: :pine_run },
   gear: Gear { front: 24, rear: 14 },
   hand_sizes: [("bob", 2), ("cy", 7), ("ann", 1)],
   hand: [16, 22],
 }
 
-expect road(view) == "road: Chapel Hill, uphill. Then comes Pine Run, downhill"
+expect route(view.route) == "road: Chapel Hill, uphill. Then comes Pine Run, downhill"
 expect turn(view) == "turn: bob, to go lower than 24/14 (1.714)"
+
+test "a pass that drops the chain is followed by the new road" {
+  passes = [
+    ForcedPass { name: "ann", new_route: view.route },
+    ForcedPass { name: "ann", new_route: none },
+  ]
+
+  expect forced_passes(passes) == """
+    passed: ann, who has no shift
+    dropped: everyone has passed, and the chain comes off
+    road: Chapel Hill, uphill. Then comes Pine Run, downhill
+    passed: ann, who has no shift
+    """
+}
 
 test "a prompt lists each shift as it's typed, with the gear that it makes" {
   expect prompt(view, [:front(22), :rear(16), :both(22, 16)], 90s) == """
