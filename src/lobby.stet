@@ -79,7 +79,7 @@ pub fn Lobby.disconnect(edit self, edit tx: Tx, client: ClientId) {
 
 fn Lobby.unseat(edit self, edit mail: Mail, client: ClientId) {
   name = @clients.at_to_edit(client).room.take() else return
-  @rooms.at_to_edit(name).leave(edit mail, client)
+  @rooms.at_to_edit(name).leave(edit mail, client, Clock.monotonic())
   if @rooms.at(name).is_empty() { @rooms.remove(name) }
 }
 
@@ -90,16 +90,17 @@ fn Lobby.room_of(edit self, client: ClientId) -> edit Room fails Refusal {
 
 pub fn Lobby.run(edit self, edit tx: Tx, client: ClientId, command: Command) {
   var mail = Mail {}
+  now = Clock.monotonic()
   match command {
     :join(player, name) => {
       if @is_seated(client) { fail Refusal.already_seated }
       @rooms.get_or_insert(name, Room(name, @turn_time)).join(edit mail, client, player)
       @clients.at_to_edit(client).room = name
     }
-    :start => @room_of(client).start(edit mail, seed: Random.below(Int.max_value()))
-    :play(shift) => @room_of(client).play(edit mail, client, shift)
-    :pass => @room_of(client).pass(edit mail, client)
-    :look => @room_of(client).look(edit mail, client)
+    :start => @room_of(client).start(edit mail, seed: Random.below(Int.max_value()), now)
+    :play(shift) => @room_of(client).play(edit mail, client, shift, now)
+    :pass => @room_of(client).pass(edit mail, client, now)
+    :look => @room_of(client).look(edit mail, client, now)
     :leave => {
       if not @is_seated(client) { fail Refusal.not_seated }
       @unseat(edit mail, client)

@@ -14,22 +14,31 @@ pub data Mail { letters: List<(ClientId, Text)> = [] }
 
 pub fn Mail.tell(edit self, client: ClientId, text: Str) { @letters.push((client, "{text}\n")) }
 
-data Seat { client: ClientId, name: Name, missed_turns: Int = 0 }
+data Seat { client: ClientId, name: Name, missed_turns: Size = 0 }
 
-// `race` is the game that is under way. Everyone who is still racing in it has a seat.
-pub type Room {
-  name: Name,
-  turn_time: Duration,
-  seats: List<Seat> = [],
-  race: Game? = none,
-  turn_ends: MonotonicTime? = none,
+// A game that is under way, and the deadline of its current turn.
+data Race { game: Game, turn_ends: MonotonicTime }
+
+spec fn has_seats(seats: [Seat], riding: Game) -> Bool {
+  every name: Name {
+    not riding.is_racing(name) or seats.any(seat => seat.name == name)
+  }
 }
+
+// A move is made on a copy of the game, which `advance` puts back once someone has a choice to
+// make.
+pub type Room { name: Name, turn_time: Duration, seats: List<Seat> = [], race: Race? = none }
   claim @seats.size <= max_players
-  claim @seats.all_distinct(seat => seat.name)
+  claim @seats.all_distinct(seat => seat.name) and @seats.all_distinct(seat => seat.client)
+  claim every seat in @seats { seat.missed_turns < 2 }
+  // Everyone who is still racing has a seat, and the table only waits for someone who has a shift.
+  claim if @race is some(race) { has_seats(@seats, race.game) and race.game.offers_shift() }
 
 pub fn Room.new(name: Name, turn_time: Duration) -> Room { Room { name, turn_time } }
 
 pub fn Room.is_empty(self) -> Bool { @seats.is_empty() }
+
+pub fn Room.has_client(self, client: ClientId) -> Bool { @seats.any(seat => seat.client == client) }
 
 fn Room.announce(self, edit mail: Mail, text: Str) {
   for seat in @seats { mail.tell(seat.client, text) }
@@ -44,6 +53,8 @@ fn Room.roll_call(self) -> Text {
 }
 
 pub fn Room.join(edit self, edit mail: Mail, client: ClientId, name: Name) fails Refusal {
+  require not @has_client(client)
+
   if @race is not none { fail Refusal.game_running }
   if @seats.size >= max_players { fail Refusal.table_full }
   if @seats.any(seat => seat.name == name) { fail Refusal.name_taken }
@@ -52,134 +63,141 @@ pub fn Room.join(edit self, edit mail: Mail, client: ClientId, name: Name) fails
   if @seats.size >= min_players { @announce(edit mail, "ready: anyone may type start") }
 }
 
-pub fn Room.leave(edit self, edit mail: Mail, client: ClientId) {
+pub fn Room.leave(edit self, edit mail: Mail, client: ClientId, now: MonotonicTime) {
+  require @has_client(client)
+
   at = @seat_of(client)
   name = @seats[at].name
   @announce(edit mail, "left: {name}")
+  race = @race.take()
   @seats.remove(at)
   @announce(edit mail, @roll_call())
-  if @race is none or not @running().is_racing(name) { return }
+  Race { game: before, turn_ends } = race else return
 
-  was_on_turn = @running().on_turn() == name
-  if @running_to_edit().abandon(name) { @announce_dropped_chain(edit mail) }
-  if was_on_turn or @running().is_over() { @advance(edit mail) }
+  var after = copy before
+  if after.is_racing(name) and after.abandon(name) {
+    @announce(edit mail, words.dropped_chain(after.route()))
+  }
+
+  if before.on_turn() == name or after.is_over() { return @advance(edit mail, after, now) }
+  @race = Race { game: after, turn_ends }
 }
 
-fn Room.running(self) -> read Game { @race else panic("a game is under way") }
-
-fn Room.running_to_edit(edit self) -> edit Game { @race else panic("a game is under way") }
-
-fn Room.player(self, client: ClientId) -> Name {
-  if @race is none { fail Refusal.no_game }
-  @seats[@seat_of(client)].name
-}
+fn Room.running(self) -> read Game fails Refusal { (@race else fail Refusal.no_game).game }
 
 // Each player's line is worded from their own view, so it can't show anyone else's hand.
-fn Room.show_each(self, edit mail: Mail, describe: fn(View) -> Text) {
-  for seat in @seats { mail.tell(seat.client, describe(@running().view(seat.name))) }
+fn Room.show_each(self, edit mail: Mail, shown: Game, describe: fn(View) -> Text) {
+  for seat in @seats { mail.tell(seat.client, describe(shown.view(seat.name))) }
 }
 
-pub fn Room.start(edit self, edit mail: Mail, seed: Int) fails Refusal {
+pub fn Room.start(edit self, edit mail: Mail, seed: Int, now: MonotonicTime) fails Refusal {
   if @race is not none { fail Refusal.game_running }
   if @seats.size < min_players { fail Refusal.too_few_players }
   for edit seat in @seats { seat.missed_turns = 0 }
-  @race = game.deal(@seats.map(seat => seat.name), seed)
-  @announce(edit mail, "start: the order of play is {@running().ranking().join(", ")}")
-  @show_each(edit mail, words.hand)
-  @announce(edit mail, words.route(@running().route()))
-  @advance(edit mail)
+  dealt = game.deal(@seats.map(seat => seat.name), seed)
+  @announce(edit mail, "start: the order of play is {dealt.ranking().join(", ")}")
+  @show_each(edit mail, dealt, words.hand)
+  @announce(edit mail, words.route(dealt.route()))
+  @advance(edit mail, dealt, now)
 }
 
-pub fn Room.play(edit self, edit mail: Mail, client: ClientId, shift: Shift) {
-  name = @player(client)
-  @running_to_edit().play(name, shift)
-  @seats[@seat_of(client)].missed_turns = 0
-  @announce(edit mail, "played: {name}, {words.shift(shift)}, for {words.ratio(@running().gear)}")
-  if not @running().is_racing(name) {
-    @announce(edit mail, "finished: {name} takes place {@running().finished.size}")
+pub fn Room.play(edit self, edit mail: Mail, client: ClientId, shift: Shift, now: MonotonicTime) {
+  require @has_client(client)
+
+  at = @seat_of(client)
+  name = @seats[at].name
+  var after = copy @running()
+  after.play(name, shift)
+  @seats[at].missed_turns = 0
+  @announce(edit mail, "played: {name}, {words.shift(shift)}, for {words.ratio(after.gear)}")
+  if not after.is_racing(name) {
+    @announce(edit mail, "finished: {name} takes place {after.finished.size}")
   }
 
-  @advance(edit mail)
+  @advance(edit mail, after, now)
 }
 
-pub fn Room.pass(edit self, edit mail: Mail, client: ClientId) {
-  @pass_for(edit mail, @player(client), "")
-  @seats[@seat_of(client)].missed_turns = 0
-  @advance(edit mail)
+pub fn Room.pass(edit self, edit mail: Mail, client: ClientId, now: MonotonicTime) {
+  require @has_client(client)
+
+  at = @seat_of(client)
+  @pass_for(edit mail, @seats[at].name, "", now)
+  @seats[at].missed_turns = 0
 }
 
-pub fn Room.is_overdue(self, now: MonotonicTime) -> Bool { @turn_ends is some(end) and end <= now }
+fn Room.pass_for(edit self, edit mail: Mail, name: Name, why: Str, now: MonotonicTime) {
+  var after = copy @running()
+  has_dropped = after.pass(name)
+  @announce(edit mail, "passed: {name}{why}")
+  if has_dropped { @announce(edit mail, words.dropped_chain(after.route())) }
+  @advance(edit mail, after, now)
+}
+
+pub fn Room.is_overdue(self, now: MonotonicTime) -> Bool {
+  @race is some(race) and race.turn_ends <= now
+}
 
 // Passes for a player whose time has run out. If they've missed too many turns, it returns them
 // instead, for the caller to unseat.
 pub fn Room.expire_turn(edit self, edit mail: Mail, now: MonotonicTime) -> ClientId? {
+  race = @race else return none
   if not @is_overdue(now) { return none }
-  Seat { client, name, missed_turns } = @seat_on_turn()
+  at = @seat_on_turn(race.game)
+  Seat { client, name, missed_turns } = @seats[at]
   if missed_turns + 1 >= max_missed_turns {
     @announce(edit mail, "away: {name} has missed {max_missed_turns} turns in a row")
     return client
   }
 
-  @seats[@seat_of(client)].missed_turns += 1
-  @force_pass(edit mail, ", who ran out of time")
-  @advance(edit mail)
+  @seats[at].missed_turns += 1
+  @pass_for(edit mail, name, ", who ran out of time", now) catch _ {
+    panic("the player whose turn it is may pass")
+  }
+
   none
 }
 
-fn Room.force_pass(edit self, edit mail: Mail, why: Str) {
-  @pass_for(edit mail, @running().on_turn(), why) catch _ {
-    panic("the player whose turn it is may pass")
-  }
-}
-
-fn Room.pass_for(edit self, edit mail: Mail, name: Name, why: Str) {
-  has_dropped = @running_to_edit().pass(name)
-  @announce(edit mail, "passed: {name}{why}")
-  if has_dropped { @announce_dropped_chain(edit mail) }
-}
-
-fn Room.announce_dropped_chain(self, edit mail: Mail) {
-  @announce(edit mail, words.dropped_chain(@running().route()))
-}
-
 // Ends the game, or else goes on to the next player who has a choice to make.
-fn Room.advance(edit self, edit mail: Mail) {
-  if @running().is_over() {
-    @announce(edit mail, words.ranking(@running()))
+fn Room.advance(edit self, edit mail: Mail, take next: Game, now: MonotonicTime) {
+  proved require has_seats(@seats, next)
+
+  if next.is_over() {
+    @announce(edit mail, words.ranking(next))
     @race = none
-    @turn_ends = none
     return
   }
 
-  forced = @running_to_edit().pass_while_stuck()
+  forced = next.pass_while_stuck()
   if not forced.is_empty() { @announce(edit mail, words.forced_passes(forced)) }
-  @turn_ends = Clock.monotonic() + @turn_time
-  @show_each(edit mail, words.turn)
-  @prompt(edit mail, @turn_time)
+  @show_each(edit mail, next, words.turn)
+  @prompt(edit mail, next, @turn_time)
+  @race = Race { game: next, turn_ends: now + @turn_time }
 }
 
-fn Room.prompt(self, edit mail: Mail, time_left: Duration) {
-  Seat { client, name, .. } = @seat_on_turn()
-  mail.tell(client, words.prompt(@running().view(name), @running().shifts(name), time_left))
+fn Room.prompt(self, edit mail: Mail, shown: Game, time_left: Duration) {
+  Seat { client, name, .. } = @seats[@seat_on_turn(shown)]
+  mail.tell(client, words.prompt(shown.view(name), shown.shifts(name), time_left))
 }
 
-pub fn Room.look(self, edit mail: Mail, client: ClientId) {
+pub fn Room.look(self, edit mail: Mail, client: ClientId, now: MonotonicTime) {
+  require @has_client(client)
+
   mail.tell(client, @roll_call())
-  turn_ends = @turn_ends else return
+  Race { game: shown, turn_ends } = @race else return
   name = @seats[@seat_of(client)].name
-  view = @running().view(name)
+  view = shown.view(name)
   mail.tell(client, "{words.route(view.route)}\n{words.turn(view)}")
-  if name == @running().on_turn() {
+  if name == shown.on_turn() {
     // A turn may be up to a second overdue before it's ended.
-    return @prompt(edit mail, max(turn_ends - Clock.monotonic(), 0s))
+    return @prompt(edit mail, shown, max(turn_ends - now, 0s))
   }
 
   mail.tell(client, words.cards(view))
-  if @running().is_racing(name) { mail.tell(client, words.hand(view)) }
+  if shown.is_racing(name) { mail.tell(client, words.hand(view)) }
 }
 
-fn Room.seat_on_turn(self) -> Seat {
-  @seats.first_where(seat => seat.name == @running().on_turn()) else panic("a rider has a seat")
+fn Room.seat_on_turn(self, riding: Game) -> Int {
+  @seats.find_where(seat => seat.name == riding.on_turn()) else panic("a rider has a seat")
 }
 
 pub table Refusal.explain(self) -> Str {

@@ -8,10 +8,14 @@ fn Mail.for_client(self, client: ClientId) -> Text {
   @letters.filter(letter => letter.0 == client).map(letter => letter.1).join("")
 }
 
+fn now() -> MonotonicTime { Clock.monotonic() }
+
+fn Room.on_turn(self) -> Seat { @seats[@seat_on_turn(@running())] }
+
 fn started(edit mail: Mail, players: Int, seed: Int) -> Room {
   var room = Room("main", 60s), greetings = Mail {}
   for client in 0..players { room.join(edit greetings, client, everyone[client]) }
-  room.start(edit mail, seed)
+  room.start(edit mail, seed, now())
   room
 }
 
@@ -44,17 +48,17 @@ test "the deal shows a player their hand, the road, and their shifts if they lea
 
 test "the table hears of plays, passes and a dropped chain" {
   var room = three_started(), mail = Mail {}
-  room.play(edit mail, 0, :both(30, 18))
+  room.play(edit mail, 0, :both(30, 18), now())
   expect mail.for_client(2) == """
     played: ann, both 30 18, for 30/18 (1.667)
     turn: bob, to go lower than 30/18 (1.667)
 
     """
 
-  room.pass(edit mail, 1)
-  room.pass(edit mail, 2)
+  room.pass(edit mail, 1, now())
+  room.pass(edit mail, 2, now())
   mail = Mail {}
-  room.pass(edit mail, 0)
+  room.pass(edit mail, 0, now())
   expect mail.for_client(2) == """
     passed: ann
     dropped: everyone has passed, and the chain comes off
@@ -66,12 +70,12 @@ test "the table hears of plays, passes and a dropped chain" {
 
 test "a game goes on without those who leave, until one player is left" {
   var room = three_started(), mail = Mail {}
-  room.leave(edit mail, 0)
+  room.leave(edit mail, 0, now())
   expect mail.for_client(2)
     == "left: ann\ntable: main has bob, cy\nturn: bob, to go lower than 24/14 (1.714)\n"
 
   mail = Mail {}
-  room.leave(edit mail, 2)
+  room.leave(edit mail, 2, now())
   expect mail.for_client(1) == """
     left: cy
     table: main has bob
@@ -81,15 +85,15 @@ test "a game goes on without those who leave, until one player is left" {
     over: type start to play again
 
     """
-  expect room.pass(edit mail, 1) fails :no_game
+  expect room.pass(edit mail, 1, now()) fails :no_game
 }
 
 test "whoever passed last leads, when it's a leaver who drops the chain" {
   var room = three_started(), mail = Mail {}
-  room.pass(edit mail, 0)
-  room.pass(edit mail, 1)
+  room.pass(edit mail, 0, now())
+  room.pass(edit mail, 1, now())
   mail = Mail {}
-  room.leave(edit mail, 2)
+  room.leave(edit mail, 2, now())
   expect mail.for_client(0) == """
     left: cy
     table: main has ann, bob
@@ -104,7 +108,7 @@ test "whoever passed last leads, when it's a leaver who drops the chain" {
 fn Room.run_out(edit self) -> ClientId? {
   var mail = Mail {}
   _ = tasks.sleep(60s)
-  @expire_turn(edit mail, Clock.monotonic())
+  @expire_turn(edit mail, now())
 }
 
 test "only missed turns in a row cost a seat" {
@@ -112,10 +116,10 @@ test "only missed turns in a row cost a seat" {
   expect room.run_out() is none  // ann
   expect room.run_out() is none  // bob
   expect room.run_out() is none  // cy, who then leads on the next road
-  room.pass(edit mail, 2)
-  room.play(edit mail, 0, :front(24))
+  room.pass(edit mail, 2, now())
+  room.play(edit mail, 0, :front(24), now())
   expect room.run_out() == 1
-  room.leave(edit mail, 1)
+  room.leave(edit mail, 1, now())
   expect room.run_out() is none  // cy
   expect room.run_out() is none  // ann
 }
@@ -123,19 +127,19 @@ test "only missed turns in a row cost a seat" {
 test "a turn that has just been played doesn't cost the next player theirs" {
   var room = three_started(), mail = Mail {}
   _ = tasks.sleep(60s)
-  found_overdue = Clock.monotonic()
+  found_overdue = now()
   expect room.is_overdue(found_overdue)
-  room.pass(edit mail, 0)
+  room.pass(edit mail, 0, now())
   expect room.expire_turn(edit mail, found_overdue) is none
-  expect room.seat_on_turn().name == "bob"
+  expect room.on_turn().name == "bob"
 }
 
 test "look shows the shifts and the time left only to the player whose turn it is" {
   var room = three_started(), mail = Mail {}
-  room.play(edit mail, 0, :both(30, 18))
+  room.play(edit mail, 0, :both(30, 18), now())
   _ = tasks.sleep(20s)
   mail = Mail {}
-  room.look(edit mail, 0)
+  room.look(edit mail, 0, now())
   expect mail.for_client(0) == """
     table: main has ann, bob, cy
     road: Chapel Hill, uphill. Then comes Orchard Rise, uphill
@@ -146,7 +150,7 @@ test "look shows the shifts and the time left only to the player whose turn it i
     """
   expect mail.for_client(1) == ""
 
-  room.look(edit mail, 1)
+  room.look(edit mail, 1, now())
   expect mail.for_client(1).contains("shift: both 30 20  30/20 (1.500)\n")
   expect mail.for_client(1).ends_with("within 40s\n")
 }
@@ -160,22 +164,22 @@ test "whatever players do, the turn rests with a seated player who has a shift, 
   var mail = Mail {}, rng = random.new(seed)
   var room = started(edit mail, players, seed)
   while room.race is not none {
-    for seat in room.seats { room.look(edit mail, seat.client) }
+    for seat in room.seats { room.look(edit mail, seat.client, now()) }
     for seat in room.seats {
       own = words.hand(room.running().view(seat.name))
       lines = mail.for_client(seat.client)
       expect lines.lines().all(line => not line.starts_with("hand:") or line == own)
-      expect not lines.contains("shift:") or seat == room.seat_on_turn()
+      expect not lines.contains("shift:") or seat == room.on_turn()
     }
 
     mail = Mail {}
-    seat = room.seat_on_turn()
+    seat = room.on_turn()
     shifts = room.running().shifts(seat.name)
     expect not shifts.is_empty()
     match rng.below(40) {
-      0 => room.leave(edit mail, room.seats[rng.below(room.seats.size)].client)
-      1..=8 => room.pass(edit mail, seat.client)
-      else => room.play(edit mail, seat.client, shifts[rng.below(shifts.size)])
+      0 => room.leave(edit mail, room.seats[rng.below(room.seats.size)].client, now())
+      1..=8 => room.pass(edit mail, seat.client, now())
+      else => room.play(edit mail, seat.client, shifts[rng.below(shifts.size)], now())
     }
   }
 
