@@ -92,7 +92,7 @@ spec fn Game.passers(self) -> [Rider] { @racing[@racing.size - @passes..] }
 
 pub fn Game.is_racing(self, name: Name) -> Bool { @racing.any(rider => rider.name == name) }
 
-spec fn Game.allows(self, name: Name, shift: Shift) -> Bool {
+pub spec fn Game.allows(self, name: Name, shift: Shift) -> Bool {
   @racing.size > 1
     and @racing[0].name == name
     and hand.can_pay(@racing[0].hand, shift)
@@ -100,7 +100,7 @@ spec fn Game.allows(self, name: Name, shift: Shift) -> Bool {
 }
 
 // Whether this is a true reason to refuse the shift. Out of turn, no other reason is given.
-spec fn Game.may_refuse(self, name: Name, shift: Shift, reason: Refusal) -> Bool {
+pub spec fn Game.may_refuse(self, name: Name, shift: Shift, reason: Refusal) -> Bool {
   has_turn = @racing.size > 1 and @racing[0].name == name
   match reason {
     :not_your_turn => not has_turn

@@ -40,6 +40,17 @@ pub fn Room.is_empty(self) -> Bool { @seats.is_empty() }
 
 pub fn Room.has_client(self, client: ClientId) -> Bool { @seats.any(seat => seat.client == client) }
 
+// Whether the player whose turn it is, if there is one, has a whole turn from now.
+spec fn Room.has_fresh_turn(self, now: MonotonicTime) -> Bool {
+  if @race is some(race) { race.turn_ends == now + @turn_time }
+}
+
+// Whether a game is under way, and this client sits in the seat whose turn it is.
+spec fn Room.waits_for(self, client: ClientId) -> Bool {
+  @race is some(race)
+    and @seats.any(seat => seat.client == client and seat.name == race.game.on_turn())
+}
+
 fn Room.announce(self, edit mail: Mail, text: Str) {
   for seat in @seats { mail.tell(seat.client, text) }
 }
@@ -54,6 +65,18 @@ fn Room.roll_call(self) -> Text {
 
 pub fn Room.join(edit self, edit mail: Mail, client: ClientId, name: Name) fails Refusal {
   require not @has_client(client)
+  claim never panics
+  spec is_taken = (old @seats).any(seat => seat.name == name)
+  claim succeeds == (old @race is none and old @seats.size < 6 and not is_taken)
+  claim if succeeds { @seats == old @seats + [Seat { client, name }] }
+  claim if fails Refusal(reason) {
+    identical(self, old self) and match reason {
+      :game_running => @race is not none
+      :table_full => @seats.size == 6
+      :name_taken => is_taken
+      :too_few_players | :no_game => false
+    }
+  }
 
   if @race is not none { fail Refusal.game_running }
   if @seats.size >= max_players { fail Refusal.table_full }
@@ -65,6 +88,15 @@ pub fn Room.join(edit self, edit mail: Mail, client: ClientId, name: Name) fails
 
 pub fn Room.leave(edit self, edit mail: Mail, client: ClientId, now: MonotonicTime) {
   require @has_client(client)
+  claim never panics
+  claim terminates
+  claim @seats == (old @seats).filter(seat => seat.client != client)
+  claim if (old self).waits_for(client) { @has_fresh_turn(now) }
+
+  // Anyone else's leaving neither takes the turn from its player nor changes their deadline.
+  claim if old @race is some(was) and @race is some(race) and not (old self).waits_for(client) {
+    race.game.on_turn() == was.game.on_turn() and race.turn_ends == was.turn_ends
+  }
 
   at = @seat_of(client)
   name = @seats[at].name
@@ -91,6 +123,15 @@ fn Room.show_each(self, edit mail: Mail, shown: Game, describe: fn(View) -> Text
 }
 
 pub fn Room.start(edit self, edit mail: Mail, seed: Int, now: MonotonicTime) fails Refusal {
+  claim never panics
+  claim terminates
+  claim succeeds == (old @race is none and old @seats.size >= 3)
+  claim if succeeds { @race is not none and @has_fresh_turn(now) }
+  claim if fails Refusal(reason) {
+    identical(self, old self)
+      and reason == if @race is none { :too_few_players } else { :game_running }
+  }
+
   if @race is not none { fail Refusal.game_running }
   if @seats.size < min_players { fail Refusal.too_few_players }
   for edit seat in @seats { seat.missed_turns = 0 }
@@ -103,6 +144,21 @@ pub fn Room.start(edit self, edit mail: Mail, seed: Int, now: MonotonicTime) fai
 
 pub fn Room.play(edit self, edit mail: Mail, client: ClientId, shift: Shift, now: MonotonicTime) {
   require @has_client(client)
+  claim never panics
+  claim terminates
+  claim succeeds
+    == (old @race is some(race)
+      and (old self).waits_for(client)
+      and race.game.allows(race.game.on_turn(), shift))
+  claim if succeeds { @has_fresh_turn(now) }
+  claim if fails { identical(self, old self) and mail == old mail }
+  claim if fails Refusal(reason) { reason is :no_game and @race is none }
+  claim if fails game.Refusal(reason) {
+    @race is some(race)
+      and @seats.any(
+        seat => seat.client == client and race.game.may_refuse(seat.name, shift, reason)
+      )
+  }
 
   at = @seat_of(client)
   name = @seats[at].name
@@ -119,6 +175,13 @@ pub fn Room.play(edit self, edit mail: Mail, client: ClientId, shift: Shift, now
 
 pub fn Room.pass(edit self, edit mail: Mail, client: ClientId, now: MonotonicTime) {
   require @has_client(client)
+  claim never panics
+  claim terminates
+  claim succeeds == (old self).waits_for(client)
+  claim if succeeds { @has_fresh_turn(now) }
+  claim if fails { identical(self, old self) and mail == old mail }
+  claim if fails Refusal(reason) { reason is :no_game and @race is none }
+  claim if fails game.Refusal(reason) { reason is :not_your_turn and @race is not none }
 
   at = @seat_of(client)
   @pass_for(edit mail, @seats[at].name, "", now)
@@ -140,6 +203,24 @@ pub fn Room.is_overdue(self, now: MonotonicTime) -> Bool {
 // Passes for a player whose time has run out. If they've missed too many turns, it returns them
 // instead, for the caller to unseat.
 pub fn Room.expire_turn(edit self, edit mail: Mail, now: MonotonicTime) -> ClientId? {
+  claim never panics
+  claim terminates
+  spec is_late = old @race is some(race) and race.turn_ends <= now
+  claim if not is_late { result is none and identical(self, old self) }
+
+  // A late turn is always counted, and only against the player whose turn it was.
+  claim if is_late {
+    @seats.size == old @seats.size and every at, seat in old @seats {
+      if not (old self).waits_for(seat.client) {
+        @seats[at] == seat
+      } else if seat.missed_turns == 0 {
+        result is none and @seats[at] == Seat { ..seat, missed_turns: 1 } and @has_fresh_turn(now)
+      } else {
+        result == seat.client and identical(self, old self)
+      }
+    }
+  }
+
   race = @race else return none
   if not @is_overdue(now) { return none }
   at = @seat_on_turn(race.game)
@@ -160,6 +241,7 @@ pub fn Room.expire_turn(edit self, edit mail: Mail, now: MonotonicTime) -> Clien
 // Ends the game, or else goes on to the next player who has a choice to make.
 fn Room.advance(edit self, edit mail: Mail, take next: Game, now: MonotonicTime) {
   proved require has_seats(@seats, next)
+  claim never panics
 
   if next.is_over() {
     @announce(edit mail, words.ranking(next))
@@ -168,6 +250,7 @@ fn Room.advance(edit self, edit mail: Mail, take next: Game, now: MonotonicTime)
   }
 
   forced = next.pass_while_stuck()
+  prove next.is_racing(next.on_turn())
   if not forced.is_empty() { @announce(edit mail, words.forced_passes(forced)) }
   @show_each(edit mail, next, words.turn)
   @prompt(edit mail, next, @turn_time)
@@ -181,6 +264,7 @@ fn Room.prompt(self, edit mail: Mail, shown: Game, time_left: Duration) {
 
 pub fn Room.look(self, edit mail: Mail, client: ClientId, now: MonotonicTime) {
   require @has_client(client)
+  claim never panics
 
   mail.tell(client, @roll_call())
   Race { game: shown, turn_ends } = @race else return
