@@ -1,4 +1,6 @@
 // One game, from the deal to the ranking.
+part privacy
+
 import random
 import ./command { Name }
 import ./gear { Fault, Gear, Shift, Teeth }
@@ -73,6 +75,7 @@ pub fn Game.route(self) -> Route { Route { road: @roads[0], next: @roads[1] } }
 
 // Best first. The order of those who are still racing means nothing until the game is over.
 pub fn Game.ranking(self) -> List<Name> {
+  claim result[@finished.size..][..@racing.size] == @racing.map(rider => rider.name)
   claim result.size == @finished.size + @racing.size + @abandoned.size
   claim every at, name in @finished { result[at] == name }
   claim every at, name in @abandoned { result[result.size - @abandoned.size + at] == name }
@@ -169,6 +172,10 @@ pub fn Game.pass(edit self, name: Name) -> Bool fails Refusal {
   claim succeeds == (old @racing.size > 1 and (old @racing)[0].name == name)
   claim if fails { identical(self, old self) }
   claim succeeds or fails :not_your_turn
+  claim if succeeds {
+    every viewer: Name { @seen_by(viewer) == (old self).seen_by(viewer).after_pass() }
+  }
+
   claim if succeeds { result == (old @passes + 1 == old @racing.size) }
   claim @finished == old @finished and @abandoned == old @abandoned
   claim every anyone: Name { @times_ranked(anyone) == (old self).times_ranked(anyone) }
@@ -225,6 +232,13 @@ pub fn Game.pass_while_stuck(edit self) -> List<ForcedPass> {
   claim @racing.size == old @racing.size and every rider in @racing { (old @racing).has(rider) }
   claim @finished == old @finished and @abandoned == old @abandoned
 
+  // These are ordinary passes, and nothing but their number depends on anyone's cards.
+  claim every viewer: Name {
+    before = (old self).seen_by(viewer)
+    @seen_by(viewer) == before.after_passes(result.size)
+      and result == before.forced_passes(result.size)
+  }
+
   // One rider's first card opens the road `goal`. The chain drops `drops_left` more times before
   // that road begins, and it can't drop again without the turn coming to that rider.
   spec rider = @racing[0]
@@ -240,6 +254,14 @@ pub fn Game.pass_while_stuck(edit self) -> List<ForcedPass> {
     invariant 0 <= drops_left <= 12 and @roads[drops_left % 12] == goal
     invariant drops_left > 0 or (@gear == goal.start() and at < @racing.size - @passes)
     invariant forced.size + 6 * drops_left + @racing.size - @passes <= 13 * 6
+    invariant every viewer: Name {
+      @seen_by(viewer) == (old self).seen_by(viewer).after_passes(forced.size)
+    }
+
+    invariant every viewer: Name {
+      forced == (old self).seen_by(viewer).forced_passes(forced.size)
+    }
+
     decreases 13 * 6 - forced.size
 
     prove if drops_left == 0 and at == 0 {
@@ -324,18 +346,4 @@ pub fn Game.view(self, name: Name) -> View {
       none => []
     },
   }
-}
-
-// Whatever cards the others hold, a player's view is the same.
-pub proof fn other_hands_are_hidden(a: Game, b: Game, name: Name) {
-  require a.gear == b.gear, a.roads[0] == b.roads[0], a.roads[1] == b.roads[1]
-  require a.racing.size == b.racing.size
-  require every at, rider in a.racing {
-    other = b.racing[at]
-    rider.name == other.name
-      and rider.hand.size == other.hand.size
-      and (rider.name != name or rider.hand == other.hand)
-  }
-
-  claim a.view(name) == b.view(name)
 }

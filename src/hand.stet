@@ -33,6 +33,7 @@ pub fn holds(hand: [Teeth], shift: Shift) -> Bool {
 
 fn discard(edit hand: List<Teeth>, played: Teeth) {
   proved require copies(hand, played) >= 1
+  claim hand.size == old hand.size - 1
   claim every card: Teeth {
     copies(hand, card) == copies(old hand, card) - Int(played == card)
   }
@@ -42,6 +43,7 @@ fn discard(edit hand: List<Teeth>, played: Teeth) {
 
 pub fn pay(edit hand: List<Teeth>, shift: Shift) {
   proved require can_pay(hand, shift)
+  claim hand.size == old hand.size - if shift is :both(_, _) { 2 } else { 1 }
   claim every card: Teeth {
     copies(hand, card) == copies(old hand, card) - cost(shift, card)
   }
