@@ -6,8 +6,17 @@ import cli
 import net
 import tasks
 import server/listener
+import ./game { Game }
 import ./lobby { Shared }
+import ./room { Room }
 import ./talk
+
+// Only these functions can learn what's in a hand, and their claims say who is told. privacy.stet
+// proves that the rest of Game's methods give nothing away.
+claim never uses Game.view except [Room.show, Room.prompt]
+claim never uses Game.shifts except [Room.prompt, Game.pass_while_stuck]
+claim never uses Game.pass_while_stuck except [Room.advance]
+claim never uses Game.play except [Room.play]
 
 type TurnSeconds = Int where 1 <= it <= 86_400
 

@@ -14,6 +14,15 @@ pub data Mail { letters: List<(ClientId, Text)> = [] }
 
 pub fn Mail.tell(edit self, client: ClientId, text: Str) { @letters.push((client, "{text}\n")) }
 
+// Whether this is the earlier mail and one more letter, with this text for this client.
+spec fn Mail.has_gained(self, earlier: Mail, client: ClientId, text: Str) -> Bool {
+  count = earlier.letters.size
+  @letters.size == count + 1
+    and @letters[..count] == earlier.letters
+    and @letters[count].0 == client
+    and @letters[count].1 == text + "\n"
+}
+
 data Seat { client: ClientId, name: Name, missed_turns: Size = 0 }
 
 // A game that is under way, and the deadline of its current turn.
@@ -117,9 +126,31 @@ pub fn Room.leave(edit self, edit mail: Mail, client: ClientId, now: MonotonicTi
 
 fn Room.running(self) -> read Game fails Refusal { (@race else fail Refusal.no_game).game }
 
-// Each player's line is worded from their own view, so it can't show anyone else's hand.
-fn Room.show_each(self, edit mail: Mail, shown: Game, describe: fn(View) -> Text) {
-  for seat in @seats { mail.tell(seat.client, describe(shown.view(seat.name))) }
+// This and `prompt` are the only ways to a player's cards, as main.stet claims. Each sends one
+// letter, to the player whose cards it read, and returns nothing.
+fn Room.show(self, edit mail: Mail, at: Int, shown: Game, describe: pure fn(View) -> Text) {
+  claim mail.has_gained(old mail, @seats[at].client, describe(shown.view(@seats[at].name)))
+
+  mail.tell(@seats[at].client, describe(shown.view(@seats[at].name)))
+}
+
+fn Room.prompt(self, edit mail: Mail, shown: Game, time_left: Duration) {
+  spec rider = shown.on_turn()
+  claim @seats.any(seat => {
+    seat.name == rider
+      and mail.has_gained(
+        old mail,
+        seat.client,
+        words.prompt(shown.view(rider), shown.shifts(rider), time_left),
+      )
+  })
+
+  Seat { client, name, .. } = @seats[@seat_on_turn(shown)]
+  mail.tell(client, words.prompt(shown.view(name), shown.shifts(name), time_left))
+}
+
+fn Room.show_each(self, edit mail: Mail, shown: Game, describe: pure fn(View) -> Text) {
+  for at in 0..@seats.size { @show(edit mail, at, shown, describe) }
 }
 
 pub fn Room.start(edit self, edit mail: Mail, seed: Int, now: MonotonicTime) fails Refusal {
@@ -153,6 +184,12 @@ pub fn Room.play(edit self, edit mail: Mail, client: ClientId, shift: Shift, now
   claim if succeeds { @has_fresh_turn(now) }
   claim if fails { identical(self, old self) and mail == old mail }
   claim if fails Refusal(reason) { reason is :no_game and @race is none }
+
+  // Trying a shift tells whether a hand holds its cards, so only a player's own is ever tried.
+  claim before Game.play(_, player, tried) {
+    tried == shift and (old @seats).any(seat => seat.client == client and seat.name == player)
+  }
+
   claim if fails game.Refusal(reason) {
     @race is some(race)
       and @seats.any(
@@ -257,27 +294,23 @@ fn Room.advance(edit self, edit mail: Mail, take next: Game, now: MonotonicTime)
   @race = Race { game: next, turn_ends: now + @turn_time }
 }
 
-fn Room.prompt(self, edit mail: Mail, shown: Game, time_left: Duration) {
-  Seat { client, name, .. } = @seats[@seat_on_turn(shown)]
-  mail.tell(client, words.prompt(shown.view(name), shown.shifts(name), time_left))
-}
-
 pub fn Room.look(self, edit mail: Mail, client: ClientId, now: MonotonicTime) {
   require @has_client(client)
   claim never panics
 
   mail.tell(client, @roll_call())
   Race { game: shown, turn_ends } = @race else return
-  name = @seats[@seat_of(client)].name
-  view = shown.view(name)
-  mail.tell(client, "{words.route(view.route)}\n{words.turn(view)}")
+  at = @seat_of(client)
+  name = @seats[at].name
+  mail.tell(client, words.route(shown.route()))
+  @show(edit mail, at, shown, words.turn)
   if name == shown.on_turn() {
     // A turn may be up to a second overdue before it's ended.
     return @prompt(edit mail, shown, max(turn_ends - now, 0s))
   }
 
-  mail.tell(client, words.cards(view))
-  if shown.is_racing(name) { mail.tell(client, words.hand(view)) }
+  @show(edit mail, at, shown, words.cards)
+  if shown.is_racing(name) { @show(edit mail, at, shown, words.hand) }
 }
 
 fn Room.seat_on_turn(self, riding: Game) -> Int {
