@@ -226,6 +226,27 @@ test "only a client without a seat is dropped for silence" with scenarios {
   })
 }
 
+test "losing a seat after a long wait at the table leaves ten minutes to take another"
+    with scenarios {
+  with_server(() => {
+    seat(trio)
+    wait(20m)
+    _ = send("ann", "start\n")
+    wait(7m)
+
+    // At least one of the two who have typed nothing for all this time has lost their seat.
+    heard = trio.map(name => receive(name))
+    expect heard.all(text => not text.contains("bye: "))
+    wait(4m)
+    expect trio.all(name => not receive(name).contains("bye: "))
+    wait(6m)
+    for at, name in trio {
+      expect (receive(name) == "bye: you were silent for too long\n")
+        != heard[at].contains("over: ")
+    }
+  })
+}
+
 test "a shutdown doesn't wait for a seated player" with scenarios {
   with_server(() => {
     seat(["ann"])

@@ -35,14 +35,17 @@ fn tell(client: ClientId, text: Str) {
 pub fn handle_connection(edit connection: listener.Connection) {
   session = Session { client: shared_state.change(Shared, (state, _) => state.connect()) }
   tell(session.client, welcome)
+  var last_heard = Clock.monotonic(), is_seated = false, silence_in_seat = 0s
   loop {
     outbox = shared_state.change(Shared, (state, _) => state.take_outbox(session.client))
     connection.send(outbox.text)
     if outbox.is_last { return }
 
-    // A player at a table may wait for the others for as long as it takes.
+    // A player at a table may wait for the others for as long as it takes. The timeout counts from
+    // their last input, so that wait is added to it when they lose their seat.
+    if is_seated { silence_in_seat = Clock.monotonic() - last_heard }
     is_seated = shared_state.read(Shared, state => state.is_seated(session.client))
-    connection.idle_timeout = if is_seated { forever } else { max_time_unseated }
+    connection.idle_timeout = if is_seated { forever } else { silence_in_seat + max_time_unseated }
     connection.mark_idle()
     line = connection.read_line_or(
       max_line_size,
@@ -50,6 +53,8 @@ pub fn handle_connection(edit connection: listener.Connection) {
       () => shared_state.read(Shared, state => state.has_output(session.client)),
     ) else continue
 
+    last_heard = Clock.monotonic()
+    silence_in_seat = 0s
     if not line.trim().is_empty() { run_line(session.client, line) }
   }
 }
