@@ -7,6 +7,7 @@ import ./room { ClientId, Mail, Room }
 import ./words
 
 pub const max_outbox_size = 32 << 10  // A client that falls further behind is disconnected.
+const too_far_behind = "bye: you fell too far behind\n"
 const output_added = tasks.Notify.new()
 
 pub shared port Shared = SharedState<Lobby>
@@ -45,12 +46,47 @@ pub fn Lobby.take_outbox(edit self, client: ClientId) -> Outbox {
   replace(edit @clients.at_to_edit(client).outbox, Outbox {})
 }
 
+spec fn text_for(letters: [(ClientId, Text)], client: ClientId) -> [u8] {
+  letters.flat_map(letter => if letter.0 == client { letter.1 } else { "" })
+}
+
+// Whether the outbox has gained just this text, or if that doesn't fit, its start and a goodbye.
+spec fn Outbox.has_gained(self, earlier: Outbox, text: [u8]) -> Bool {
+  whole = earlier.text + text
+  kept = @text.size - too_far_behind.size
+  if earlier.is_last {
+    self == earlier
+  } else if @is_last {
+    whole.size > 32 * 1024
+      and kept >= 0
+      and @text[..kept].is_prefix_of(whole)
+      and @text[kept..] == too_far_behind
+  } else {
+    @text == whole
+  }
+}
+
 fn Lobby.deliver(edit self, edit tx: Tx, mail: Mail) {
-  for (client, text) in mail.letters {
+  // Each client gets their own letters, in order, and nobody else's.
+  claim every reader: ClientId {
+    if (old @clients).get(reader) is some(was) {
+      @clients.get(reader) is some(now)
+        and now.outbox.has_gained(was.outbox, text_for(mail.letters, reader))
+    }
+  }
+
+  for at, (client, text) in mail.letters {
+    invariant every reader: ClientId {
+      if (old @clients).get(reader) is some(was) {
+        @clients.get(reader) is some(now)
+          and now.outbox.has_gained(was.outbox, text_for(mail.letters[..at], reader))
+      }
+    }
+
     edit outbox = @clients.at_to_edit(client).outbox
     if outbox.is_last { continue }
     outbox.is_last = outbox.text.size + text.size > max_outbox_size
-    outbox.text.add(if outbox.is_last { "bye: you fell too far behind\n" } else { text })
+    outbox.text.add(if outbox.is_last { too_far_behind } else { text })
     tx.wake_all(output_signal(client))
   }
 }
@@ -89,6 +125,10 @@ fn Lobby.room_of(edit self, client: ClientId) -> edit Room fails Refusal {
 }
 
 pub fn Lobby.run(edit self, edit tx: Tx, client: ClientId, command: Command) {
+  claim if fails Refusal(reason) {
+    reason == if (old self).is_seated(client) { :already_seated } else { :not_seated }
+  }
+
   var mail = Mail {}
   now = Clock.monotonic()
   match command {
