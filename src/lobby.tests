@@ -1,3 +1,5 @@
+import random
+
 test "an outbox stops growing at its limit, and says why" {
   var state = Lobby { turn_time: 60s }, tx = Tx.for_test()
   client = state.connect()
@@ -18,4 +20,68 @@ test "nothing is left of a game once its players have hung up" {
   }
 
   expect state.clients.is_empty() and state.rooms.is_empty()
+}
+
+const table_names: List<Name> = ["main", "club"]
+
+// The tables and the clients agree on who sits where. If they didn't, ending a turn could panic,
+// and the game would wait for ever.
+fn Lobby.expect_seats_to_agree(self) {
+  for name in table_names {
+    sitters = @clients.keys_where((_, each) => each.room == name)
+    expect @rooms.has(name) == not sitters.is_empty()
+    found = @rooms.get(name) else continue
+    for client in 0..@next_client { expect found.has_client(client) == sitters.has(client) }
+  }
+}
+
+fn Lobby.run_out_turns(edit self, edit tx: Tx) {
+  _ = tasks.sleep(60s)
+  for name in table_names { @expire_turn(edit tx, name, Clock.monotonic()) }
+}
+
+test "whatever clients do, their seats agree, news stays at its table, and silence ends every game" (
+  seed: Int,
+) {
+  var state = Lobby { turn_time: 60s }, tx = Tx.for_test(), rng = random.new(seed)
+  var clients = List.filled_by(9, _ => state.connect())
+  for _ in 0..100 {
+    at = rng.below(clients.size)
+    client = clients[at]
+    table_before = copy state.clients.at(client).room
+    roll = rng.below(20)
+    command: Command = match roll {
+      0 => :leave
+      1..=2 => :start
+      3 => :look
+      4..=8 => :pass
+      9..=12 => :play(:front(10 + 2 * rng.below(12)))
+      else => :join("p{rng.below(8)}", table_names[rng.below(2)])
+    }
+
+    if rng.below(20) == 0 {
+      state.disconnect(edit tx, client)
+      clients[at] = state.connect()
+    } else {
+      state.run(edit tx, client, command) catch _ { continue }
+    }
+
+    table_name = table_before else state.clients.at(clients[at]).room
+    for other in clients {
+      if state.take_outbox(other).text == "" or other == client { continue }
+      expect table_name is not none and state.clients.at(other).room == table_name
+    }
+
+    if rng.below(8) == 0 {
+      state.run_out_turns(edit tx)
+      for other in clients { _ = state.take_outbox(other) }
+    }
+
+    state.expect_seats_to_agree()
+  }
+
+  // Each of six players may miss one turn, and five of them a second.
+  for _ in 0..11 { state.run_out_turns(edit tx) }
+  state.expect_seats_to_agree()
+  expect not state.rooms.any((_, each) => each.is_overdue(Clock.monotonic() + 24h))
 }

@@ -208,6 +208,28 @@ test "a player who stops reading is dropped, and doesn't delay the table" with s
   })
 }
 
+test "a turn runs out while its player's task is stuck writing to them" with scenarios {
+  scenarios.run(main, settings: ["--listen", "127.0.0.1:8090", "--turn-seconds", "5"], () => {
+    seat(["deaf", "ann", "bob"])
+    for _ in 0..40 {
+      _ = send("ann", "leave\njoin ann\n".repeat(50))
+      _ = receive("bob")
+    }
+
+    expect send("ann", "start\n").starts_with("start: ")
+    wait(20s)
+    expect receive("bob").contains("passed: deaf, who ran out of time\n")
+  })
+}
+
+test "a bad name or card is refused for what's wrong with it" with scenarios {
+  with_server(() => {
+    connect("ann")
+    expect send("ann", "join ann!\n") == "refused: a name is 1 to 16 letters (a to z) or digits\n"
+    expect send("ann", "rear 11\n") == "refused: a card is an even number of teeth, from 10 to 32\n"
+  })
+}
+
 test "a typo keeps the connection, and an endless line doesn't" with scenarios {
   with_server(() => {
     connect("ann")
