@@ -53,10 +53,6 @@ pub proof fn answers_hide_hands(a: Game, b: Game, viewer: Name) {
   claim a.road() == b.road() and a.route() == b.route() and a.ranking() == b.ranking()
   claim every name: Name { a.is_racing(name) == b.is_racing(name) }
 
-  prove a.racing.size == b.racing.size
-  prove every at, rider in a.racing { rider.seen_by(viewer) == b.racing[at].seen_by(viewer) }
-  prove a.racing.map(rider => rider.name) == b.racing.map(rider => rider.name)
-
   other_hands_are_hidden(a, b, viewer)
 }
 
@@ -117,7 +113,6 @@ pub fn leaving_hides_hands(edit a: Game, edit b: Game, viewer: Name, name: Name)
   one = a.abandon(name)
   other = b.abandon(name)
   prove one == other
-  prove a.racing.size == b.racing.size
   prove a.finished == b.finished
     and a.abandoned == b.abandoned
     and a.roads == b.roads
