@@ -16,10 +16,11 @@ SPEC.md is a brief, so these were decided here. Each is the owner's to change.
 ## Rules that must always hold
 1. A play has to beat the gear: higher downhill, lower uphill. An equal ratio never beats it.
 2. The chain never hops too far, and is never too tight or too slack.
-3. A refused play costs me nothing, and an accepted one costs exactly the cards that I played.
-4. The shifts that I'm shown are exactly those that I may play, and nobody plays in my turn.
+3. A refused play costs me nothing, and I'm told a true reason. An accepted one costs exactly the
+   cards that I played.
+4. The shifts that I'm shown are exactly those that I may play, each once, and nobody plays in my turn.
 5. Whoever empties their hand first ranks first, and everyone who was dealt in is ranked once.
-6. Nobody else is shown my hand.
+6. I'm shown my hand, and nobody else is.
 7. Nobody can hold up a game by going silent, hanging up or not reading, and no hand can jam it.
 
 ## Other rules that a player would notice
@@ -36,4 +37,4 @@ SPEC.md is a brief, so these were decided here. Each is the owner's to change.
   name only has to be unique at their table. Anyone who knows a table's name may join it.
 - A mistyped command is refused, and a blank line is ignored. The connection is closed after a line of
   over 256 bytes, ten silent minutes without a seat, or falling far behind in reading (32 KB queued,
-  or a minute without taking any).
+  or a minute without taking any). Silence while seated doesn't count toward those ten minutes.

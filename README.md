@@ -45,21 +45,52 @@ Each line from the server begins with a word and a colon. A turn looks like this
     go: type one of those shifts, or pass, within 60s
 
 ## What's proved
-These hold of the game's rules (src/gear.stet, hand.stet, road.stet and game.stet), for every input:
+Each of these holds for every input.
+
+**The rules** (src/gear.stet, hand.stet, road.stet and game.stet)
 - A play is accepted exactly when it's your turn, you hold the cards, the gear beats the last one as
-  an exact fraction, and the jump and the chain fit. The shifts that are listed are exactly those.
+  an exact fraction, and the jump and the chain fit. Exactly those shifts are listed, each once.
 - Equal ratios never beat each other, and the chain on the table always fits.
-- A refused play changes nothing. An accepted one takes just the cards played, from just your hand.
-- Emptying your hand gives you the best place that is still free, and leaving gives you the worst.
-  Everyone who was dealt in is ranked once.
-- A player's view of the game is the same whichever cards the others hold.
-- Every card can be played alone at the start of some road.
+- A refused play changes nothing, and its reason is true. An accepted one takes just the cards
+  played, from just your hand.
+- The chain drops exactly when everyone still racing has passed in a row, even if it's a leaver who
+  makes that so, and whoever passed last then leads. Otherwise leaving keeps the others' order, their
+  passes, the road and the gear. It never touches their hands.
+- Everyone is dealt ten cards. Emptying your hand gives you the best place that is still free, and
+  leaving gives you the worst. Everyone who was dealt in is ranked once.
+- Every card can be played alone at the start of some road. The passing for players with no shift
+  skips nobody who has one, and comes to one who has within 78 passes.
+
+**A table** (src/room.stet)
+- Everyone who is still racing has a seat. A running game always has a deadline, and is waiting for a
+  player who has a shift.
+- A deal, a play or a pass gives the next player a whole turn, and so does leaving in your own turn.
+  A refused move doesn't shift the deadline, and nor does anyone else's leaving.
+- When the table is told that the deadline has come, it counts that against that player alone. The
+  first time it starts a new turn, and the second time it names them to be unseated.
+- Joining, starting, playing and passing are refused exactly when they have to be, for a true reason.
+- Nothing that a table is asked makes it panic, given that the client sits there, or for a join,
+  doesn't yet. That condition is checked on every call.
+
+**Hidden hands** (src/privacy.stet, and the claims in main.stet, room.stet and lobby.stet)
+- Your view of a game has your own cards. Nothing that a game answers you, refusals included, depends
+  on which cards the others hold, except the cards that they play and when they have no shift.
+- Only two functions can word a line from a hand or from its shifts, and each addresses that line to
+  the hand's owner alone. A table tries a shift only on the hand of the player who asked for it.
+- A client's outbox gets the lines that are addressed to it, in order, and nobody else's. It loses
+  some only if it overflows, and then it ends with a goodbye.
+
+These proofs cover the methods that Game has today, so a new one needs a proof in privacy.stet. They
+say nothing of timing, or of how hard the shuffle is to guess.
 
 ## What's only tested
-- All that lies between those rules and the socket: reading commands, knowing whose they are, wording
-  the replies, and sending each view to its owner alone.
-- The deal, passing for a player with no shift, and that a game ends if players shift when they can.
-- That the chain drops and the turn moves on correctly over a whole game, with players leaving.
-- Seats, the turn timer, hang-ups, clients that don't read, and players who act at the same time.
+- Reading commands, knowing whose they are, wording the lines, and writing an outbox to its socket.
+- That a table keeps the result of each move, and tells everyone of it.
+- That the deal shares out the right deck, and that a game ends if players shift when they can.
+- That the lobby agrees with each table on who sits there, tells it when a deadline has come, and
+  unseats whom it names. That a play or a pass clears a missed turn.
+- Hang-ups, idle clients, clients that don't read, and players who act at the same time.
 
-test/play.py plays 100 games at once against the built server, and referees them by its own rules.
+test/play.py plays 100 games at once against the built server, with players who leave, quit or hang
+up, and then eight in which one runs out of time. Its referee keeps its own game, and checks every
+line that each player is sent.
