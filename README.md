@@ -78,7 +78,7 @@ Each of these holds for every input.
 - Only two functions can word a line from a hand or from its shifts, and each addresses that line to
   the hand's owner alone. A table tries a shift only on the hand of the player who asked for it.
 - A client's outbox gets the lines that are addressed to it, in order, and nobody else's. It loses
-  some only if it overflows, and then it ends with a goodbye.
+  none until it's closed, which a `quit` or an overflow does.
 
 These proofs cover the methods that Game has today, so a new one needs a proof in privacy.stet. They
 say nothing of timing, or of how hard the shuffle is to guess.
