@@ -222,6 +222,37 @@ test "a turn runs out while its player's task is stuck writing to them" with sce
   })
 }
 
+// Starts a game in which the others only pass, and plays it until ann's hand is empty.
+fn let_ann_finish() {
+  var heard: [Text; 3] = [send("ann", "start\n"), receive("bob"), receive("cy")]
+  while not heard[0].contains("finished: ann") {
+    at = heard.find_where(text => text.contains("go: ")) else panic("it's someone's turn")
+    heard[at] = send(trio[at], if at == 0 { "{first_shift(heard[0])}\n" } else { "pass\n" })
+    for other in 0..3 {
+      if other != at { heard[other] = receive(trio[other]) }
+    }
+  }
+}
+
+test "a stranger who keeps coming and going can't get a player disconnected" with scenarios {
+  with_server(() => {
+    seat(["ann", "stranger"])
+    _ = send("stranger", "leave\njoin stranger\n".repeat(1500))
+    wait(2s)
+    expect send("ann", "quit\n").ends_with("bye: thanks for riding\n")
+  })
+}
+
+test "riders who keep passing can't get a player who has finished disconnected" with scenarios {
+  with_server(() => {
+    seat(trio)
+    let_ann_finish()
+    _ = tasks.map(trio[1..], name => send(name, "pass\n".repeat(4000)))
+    wait(2s)
+    expect send("ann", "quit\n").ends_with("bye: thanks for riding\n")
+  })
+}
+
 test "a bad name or card is refused for what's wrong with it" with scenarios {
   with_server(() => {
     connect("ann")
