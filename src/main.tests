@@ -2,6 +2,8 @@
 // race can be repeated.
 import tasks
 import server/scenarios { checkpoint, close, send_sigterm, wait, write_bytes }
+import ./command { Command }
+import ./words
 
 fn with_server(scenario: fn()) {
   scenarios.run(main, settings: ["--listen", "127.0.0.1:8090"], scenario)
@@ -250,6 +252,52 @@ test "riders who keep passing can't get a player who has finished disconnected" 
     _ = tasks.map(trio[1..], name => send(name, "pass\n".repeat(4000)))
     wait(2s)
     expect send("ann", "quit\n").ends_with("bye: thanks for riding\n")
+  })
+}
+
+type Stage = before_a_game | during_a_game | after_finishing
+
+// The match has to cover every command, so that a new one is tried here too.
+fn typed(wanted: Command, name: Str) -> Text {
+  match wanted {
+    :join(_, _) => "join {name}\n"
+    :start => "start\n"
+    :play(shift) => "{words.shift(shift)}\n"
+    :pass => "pass\n"
+    :look => "look\n"
+    :leave => "leave\n"
+    :help => "help\n"
+    :quit => "quit\n"
+  }
+}
+
+type Script = List<Command> where 1 <= it.size <= 8
+
+test "whatever others type, over and over, a player is sent little enough for a slow line" (
+  stage: Stage,
+  script: Script,
+) with scenarios {
+  with_server(() => {
+    seat(trio)
+    match stage {
+      :before_a_game => {}
+      :during_a_game => _ = send("ann", "start\n")
+      :after_finishing => let_ann_finish()
+    }
+
+    since = checkpoint()
+    _ = tasks.map(trio[1..], name => {
+      lines = script.map(wanted => typed(wanted, name)).join("")
+
+      // Those who quit come back on a new connection.
+      (connections, repeats) = if script.has(:quit) { (100, 1) } else { (1, 600) }
+      tasks.map_index(connections, i => {
+        send(if i == 0 { name } else { "{name}{i}" }, lines.repeat(repeats))
+      })
+    })
+
+    heard = receive("ann")
+    expect heard.size <= 24_000 + 4 * (checkpoint().at - since.at)  // That's 4 KB a second.
   })
 }
 
