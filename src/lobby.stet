@@ -134,7 +134,7 @@ pub fn Lobby.run(edit self, edit tx: Tx, client: ClientId, command: Command) {
   match command {
     :join(player, name) => {
       if @is_seated(client) { fail Refusal.already_seated }
-      @rooms.get_or_insert(name, Room(name, @turn_time)).join(edit mail, client, player)
+      @rooms.get_or_insert(name, Room(name, @turn_time, now)).join(edit mail, client, player, now)
       @clients.at_to_edit(client).room = name
     }
     :start => @room_of(client).start(edit mail, seed: Random.below(Int.max_value()), now)

@@ -198,11 +198,16 @@ test "a refused play leaves the hand and the turn as they were" with scenarios {
   })
 }
 
+// Asks for more than the socket holds and reads none of it, so the client's task gets stuck.
+fn stop_reading(connection: Str) { _ = write_bytes(connection, "help\n".repeat(1000), 0s) }
+
 test "a player who stops reading is dropped, and doesn't delay the table" with scenarios {
   with_server(() => {
     seat(["deaf", "ann"])
+    stop_reading("deaf")
     for _ in 0..40 {
-      expect send("ann", "leave\njoin ann\n".repeat(50)).count("joined: ann\n") == 50
+      expect send("ann", "leave\njoin ann\n".repeat(2)).count("joined: ann\n") == 2
+      wait(1s)
     }
 
     wait(2m)
@@ -213,11 +218,7 @@ test "a player who stops reading is dropped, and doesn't delay the table" with s
 test "a turn runs out while its player's task is stuck writing to them" with scenarios {
   scenarios.run(main, settings: ["--listen", "127.0.0.1:8090", "--turn-seconds", "5"], () => {
     seat(["deaf", "ann", "bob"])
-    for _ in 0..40 {
-      _ = send("ann", "leave\njoin ann\n".repeat(50))
-      _ = receive("bob")
-    }
-
+    stop_reading("deaf")
     expect send("ann", "start\n").starts_with("start: ")
     wait(20s)
     expect receive("bob").contains("passed: deaf, who ran out of time\n")

@@ -1,4 +1,5 @@
 // One table of players. What it has to say goes into the caller's Mail.
+import rate_limit { Bucket, BucketLimit }
 import ./command { Name }
 import ./game { Game, View, max_players, min_players }
 import ./gear { Shift }
@@ -6,8 +7,12 @@ import ./words
 
 const max_missed_turns = 2  // in a row, after which a player loses their seat
 
+// Everyone hears of a join, so an endless run of them would fill a slow reader's outbox. The table
+// keeps the count, since a stranger could use a new connection each time.
+const join_limit = BucketLimit { n: 2, per: 1s, burst: 30 }
+
 pub type ClientId = Int
-pub type Refusal = name_taken | table_full | too_few_players | game_running | no_game
+pub type Refusal = name_taken | table_full | too_busy | too_few_players | game_running | no_game
 
 // Lines for clients, in the order that they should arrive.
 pub data Mail { letters: List<(ClientId, Text)> = [] }
@@ -36,14 +41,22 @@ spec fn has_seats(seats: [Seat], riding: Game) -> Bool {
 
 // A move is made on a copy of the game, which `advance` puts back once someone has a choice to
 // make.
-pub type Room { name: Name, turn_time: Duration, seats: List<Seat> = [], race: Race? = none }
+pub type Room {
+  name: Name,
+  turn_time: Duration,
+  joins_left: Bucket,
+  seats: List<Seat> = [],
+  race: Race? = none,
+}
   claim @seats.size <= max_players
   claim @seats.all_distinct(seat => seat.name) and @seats.all_distinct(seat => seat.client)
   claim every seat in @seats { seat.missed_turns < 2 }
   // Everyone who is still racing has a seat, and the table only waits for someone who has a shift.
   claim if @race is some(race) { has_seats(@seats, race.game) and race.game.offers_shift() }
 
-pub fn Room.new(name: Name, turn_time: Duration) -> Room { Room { name, turn_time } }
+pub fn Room.new(name: Name, turn_time: Duration, now: MonotonicTime) -> Room {
+  Room { name, turn_time, joins_left: Bucket.full(join_limit, now) }
+}
 
 pub fn Room.is_empty(self) -> Bool { @seats.is_empty() }
 
@@ -72,17 +85,20 @@ fn Room.roll_call(self) -> Text {
   "table: {@name} has {@seats.map(seat => seat.name).join(", ")}"
 }
 
-pub fn Room.join(edit self, edit mail: Mail, client: ClientId, name: Name) fails Refusal {
+pub fn Room.join(edit self, edit mail: Mail, client: ClientId, name: Name, now: MonotonicTime)
+    fails Refusal {
   require not @has_client(client)
   claim never panics
   spec is_taken = (old @seats).any(seat => seat.name == name)
-  claim succeeds == (old @race is none and old @seats.size < 6 and not is_taken)
+  spec is_busy = (old @joins_left).remaining(join_limit, now) < 1
+  claim succeeds == (old @race is none and old @seats.size < 6 and not is_taken and not is_busy)
   claim if succeeds { @seats == old @seats + [Seat { client, name }] }
   claim if fails Refusal(reason) {
     identical(self, old self) and match reason {
       :game_running => @race is not none
       :table_full => @seats.size == 6
       :name_taken => is_taken
+      :too_busy => is_busy
       :too_few_players | :no_game => false
     }
   }
@@ -90,6 +106,8 @@ pub fn Room.join(edit self, edit mail: Mail, client: ClientId, name: Name) fails
   if @race is not none { fail Refusal.game_running }
   if @seats.size >= max_players { fail Refusal.table_full }
   if @seats.any(seat => seat.name == name) { fail Refusal.name_taken }
+  if @joins_left.remaining(join_limit, now) < 1 { fail Refusal.too_busy }
+  _ = @joins_left.try_take(join_limit, now)
   @seats.push(Seat { client, name })
   @announce(edit mail, "joined: {name}\n{@roll_call()}")
   if @seats.size >= min_players { @announce(edit mail, "ready: anyone may type start") }
@@ -320,6 +338,7 @@ fn Room.seat_on_turn(self, riding: Game) -> Int {
 pub table Refusal.explain(self) -> Str {
   :name_taken      => "someone at that table has that name"
   :table_full      => "that table is full"
+  :too_busy        => "too many have come and gone at that table. Try again in a second"
   :too_few_players => "a game needs at least three players"
   :game_running    => "a game is under way at that table"
   :no_game         => "no game is under way"

@@ -13,8 +13,8 @@ fn now() -> MonotonicTime { Clock.monotonic() }
 fn Room.on_turn(self) -> Seat { @seats[@seat_on_turn(@running())] }
 
 fn started(edit mail: Mail, players: Int, seed: Int) -> Room {
-  var room = Room("main", 60s), greetings = Mail {}
-  for client in 0..players { room.join(edit greetings, client, everyone[client]) }
+  var room = Room("main", 60s, now()), greetings = Mail {}
+  for client in 0..players { room.join(edit greetings, client, everyone[client], now()) }
   room.start(edit mail, seed, now())
   room
 }
@@ -23,6 +23,21 @@ fn started(edit mail: Mail, players: Int, seed: Int) -> Room {
 fn three_started() -> Room {
   var mail = Mail {}
   started(edit mail, 3, 1)
+}
+
+test "a table takes 30 joins at once and then two a second, not counting those that it refuses" {
+  var room = Room("main", 60s, now()), mail = Mail {}
+  for _ in 0..5 {
+    for client, name in everyone { room.join(edit mail, client, name, now()) }
+    expect room.join(edit mail, 6, "gus", now()) fails :table_full
+    for client in 0..6 { room.leave(edit mail, client, now()) }
+  }
+
+  expect room.join(edit mail, 0, "ann", now()) fails :too_busy
+  _ = tasks.sleep(1s)
+  room.join(edit mail, 0, "ann", now())
+  room.join(edit mail, 1, "bob", now())
+  expect room.join(edit mail, 2, "cy", now()) fails :too_busy
 }
 
 test "the deal shows a player their hand, the road, and their shifts if they lead" {
