@@ -34,6 +34,7 @@ SPEC.md is a brief, so these were decided here. Each is the owner's to change.
 - If the only player who hasn't passed leaves, the chain drops, and the last to pass still leads.
 - Nobody can join a table during a game. Players stay seated afterwards, and anyone may start another.
 - A table takes 30 joins at once, and after that two a second. Any more are refused.
+- After 50 passes in quick succession, a client is slowed to five a second. None is refused for that.
 - Names of players and tables are 1 to 16 ASCII letters or digits, and case is ignored. A player's
   name only has to be unique at their table. Anyone who knows a table's name may join it.
 - A mistyped command is refused, and a blank line is ignored. The connection is closed after a line of

@@ -1,7 +1,7 @@
 // These tests run the real main on a simulated network and clock, so a wait takes no time and a
 // race can be repeated.
 import tasks
-import server/scenarios { checkpoint, close, send_sigterm, wait, write_bytes }
+import server/scenarios { checkpoint, close, send_sigterm, wait, write_bytes, write_bytes_until }
 import ./command { Command }
 import ./words
 
@@ -253,6 +253,29 @@ test "riders who keep passing can't get a player who has finished disconnected" 
     _ = tasks.map(trio[1..], name => send(name, "pass\n".repeat(4000)))
     wait(2s)
     expect send("ann", "quit\n").ends_with("bye: thanks for riding\n")
+  })
+}
+
+test "a client that passes too fast is slowed down, and loses none of its lines" with scenarios {
+  with_server(() => {
+    _ = start_trio()
+    since = checkpoint()
+    heard = tasks.map(trio, name => {
+      lines = "pass\n".repeat(600) + "help\n"
+      write_bytes_until(name, lines, 2m, reply => reply.bytes().contains("help: ")).bytes()
+    })
+
+    seconds = (checkpoint().at - since.at).ceil_div(1000)
+    var most = 0
+    for at, name in trio {
+      text = heard[at].utf8_lossy()
+      passes = text.count("passed: {name}\n")
+      expect passes + text.count("refused: it isn't your turn\n") == 600
+      most = max(most, passes)
+    }
+
+    // While one waits, the others use up their passes out of turn.
+    expect 50 < most <= 50 + 5 * seconds
   })
 }
 

@@ -1,10 +1,11 @@
 // Handles one connection. Replies and news both go through the client's outbox, so they stay in
 // order, and a slow client delays nobody else.
 import net
+import rate_limit { Bucket, BucketLimit }
 import shared_state
 import tasks
 import server/listener
-import ./command
+import ./command { Command }
 import ./game
 import ./lobby { Shared }
 import ./room { ClientId }
@@ -12,6 +13,7 @@ import ./words
 
 const max_line_size = 256
 const max_time_unseated = 10m
+const pass_limit = BucketLimit { n: 5, per: 1s, burst: 50 }
 const welcome = "welcome: this is One Gear Higher. Type join NAME, or help"
 
 pub const options: listener.Options = listener.Options {
@@ -36,6 +38,7 @@ pub fn handle_connection(edit connection: listener.Connection) {
   session = Session { client: shared_state.change(Shared, (state, _) => state.connect()) }
   tell(session.client, welcome)
   var last_heard = Clock.monotonic(), is_seated = false, silence_in_seat = 0s
+  var passes_left = Bucket.full(pass_limit, Clock.monotonic())
   loop {
     outbox = shared_state.change(Shared, (state, _) => state.take_outbox(session.client))
     connection.send(outbox.text)
@@ -55,15 +58,29 @@ pub fn handle_connection(edit connection: listener.Connection) {
 
     last_heard = Clock.monotonic()
     silence_in_seat = 0s
-    if not line.trim().is_empty() { run_line(session.client, line) }
+    if line.trim().is_empty() { continue }
+    if run_line(session.client, line) is some(:pass) {
+      pace_passes(edit connection, edit passes_left)
+    }
   }
 }
 
-// A mistake doesn't close the connection, since a typo shouldn't cost anyone the game.
-fn run_line(client: ClientId, line: [u8]) {
+// Riders can pass to each other for ever, and at full speed that would fill the outbox of a player
+// who has finished. So a client that passes too fast is slowed down.
+fn pace_passes(edit connection: listener.Connection, edit passes_left: Bucket) {
+  while passes_left.try_take(pass_limit, Clock.monotonic()) is :wait(delay) {
+    connection.flush()
+    if tasks.sleep(delay) is not :woke { return }
+  }
+}
+
+// Returns the command, unless it was refused. A mistake doesn't close the connection, since a typo
+// shouldn't cost anyone the game.
+fn run_line(client: ClientId, line: [u8]) -> Command? {
   {
     wanted = command.parse(line)
     shared_state.change(Shared, (state, tx) => state.run(edit tx, client, wanted))
+    some(wanted)
   } catch e {
     reason = match e {
       command.Mistake(mistake) => mistake.explain()
@@ -73,6 +90,7 @@ fn run_line(client: ClientId, line: [u8]) {
     }
 
     tell(client, "refused: {reason}")
+    none
   }
 }
 
