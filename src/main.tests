@@ -372,6 +372,20 @@ test "losing a seat after a long wait at the table leaves ten minutes to take an
   })
 }
 
+test "half a line, typed after a long wait, doesn't keep a connection open without a seat"
+    with scenarios {
+  with_server(() => {
+    seat(trio)
+    wait(30m)
+    for name in ["bob", "cy"] { _ = send(name, "lo") }
+    _ = send("ann", "start\n")
+    wait(20m)
+
+    // At least one of the two has been without a seat for 13 minutes.
+    expect ["bob", "cy"].any(name => receive(name).ends_with("bye: you were silent for too long\n"))
+  })
+}
+
 test "a shutdown doesn't wait for a seated player" with scenarios {
   with_server(() => {
     seat(["ann"])
