@@ -386,6 +386,32 @@ test "half a line, typed after a long wait, doesn't keep a connection open witho
   })
 }
 
+type Minutes = Int where 0 <= it <= 30
+
+test "whatever was typed in a seat, and when, the connection lasts ten minutes after losing it" (
+  before: Minutes,
+  after: Minutes,
+) with scenarios {
+  text = each("", "\n", "lo", "look\n", "look\nlo")
+  with_server(() => {
+    seat(["ann", "bob", "dealer"])
+    wait(1m * before)
+    for name in ["ann", "bob"] { _ = send(name, text) }
+    wait(1m * after)
+    _ = send("dealer", "start\nquit\n")
+
+    // One of the two misses a second turn, and the other wins.
+    heard = tasks.map(["ann", "bob"], name => {
+      write_bytes_until(name, "", 5m, reply => reply.bytes().contains("away: ")).bytes()
+    })
+
+    since = checkpoint()
+    loser = if heard[0].contains("away: ann") { "ann" } else { "bob" }
+    expect write_bytes(loser, "", 1h).bytes() == "bye: you were silent for too long\n"
+    expect 599_000 < checkpoint().at - since.at < 601_000
+  })
+}
+
 test "a shutdown doesn't wait for a seated player" with scenarios {
   with_server(() => {
     seat(["ann"])
