@@ -38,5 +38,5 @@ SPEC.md is a brief, so these were decided here. Each is the owner's to change.
 - Names of players and tables are 1 to 16 ASCII letters or digits, and case is ignored. A player's
   name only has to be unique at their table. Anyone who knows a table's name may join it.
 - A mistyped command is refused, and a blank line is ignored. The connection is closed after a line of
-  over 256 bytes, ten silent minutes without a seat, or falling far behind in reading (32 KB queued,
-  or a minute without taking any). Silence while seated doesn't count toward those ten minutes.
+  over 256 bytes, ten minutes with neither a seat nor a whole line, or falling far behind in reading
+  (32 KB queued, or a minute without taking any).

@@ -37,32 +37,44 @@ fn tell(client: ClientId, text: Str) {
 pub fn handle_connection(edit connection: listener.Connection) {
   session = Session { client: shared_state.change(Shared, (state, _) => state.connect()) }
   tell(session.client, welcome)
-  var last_heard = Clock.monotonic(), is_seated = false, silence_in_seat = 0s
+
+  // The listener's timeout counts from the last input, which may be long before a seat was lost.
+  connection.idle_timeout = forever
+  var deadline: MonotonicTime? = none  // for the next line
   var passes_left = Bucket.full(pass_limit, Clock.monotonic())
   loop {
     outbox = shared_state.change(Shared, (state, _) => state.take_outbox(session.client))
     connection.send(outbox.text)
     if outbox.is_last { return }
 
-    // A player at a table may wait for the others for as long as it takes. The timeout counts from
-    // their last input, so that wait is added to it when they lose their seat.
-    if is_seated { silence_in_seat = Clock.monotonic() - last_heard }
+    // A player at a table may wait for the others for as long as it takes.
     is_seated = shared_state.read(Shared, state => state.is_seated(session.client))
-    connection.idle_timeout = if is_seated { forever } else { silence_in_seat + max_time_unseated }
-    connection.mark_idle()
-    line = connection.read_line_or(
-      max_line_size,
-      lobby.output_signal(session.client),
-      () => shared_state.read(Shared, state => state.has_output(session.client)),
-    ) else continue
-
-    last_heard = Clock.monotonic()
-    silence_in_seat = 0s
+    deadline = if is_seated { none } else { deadline else (Clock.monotonic() + max_time_unseated) }
+    line = read_line_or_news(edit connection, session.client, deadline) else continue
+    deadline = none
     if line.trim().is_empty() { continue }
     if run_line(session.client, line) is some(:pass) {
       pace_passes(edit connection, edit passes_left)
     }
   }
+}
+
+// Returns none if there's something to send before a whole line has arrived.
+fn read_line_or_news(
+  edit connection: listener.Connection,
+  client: ClientId,
+  deadline: MonotonicTime?,
+) -> List<u8>? {
+  time_left = deadline.map(at => at - Clock.monotonic()) else forever
+  if time_left <= 0s { fail listener.EndReason.idle }
+  connection.mark_idle()
+  tasks.limit_waits(time_left, () => {
+    connection.read_line_or(
+      max_line_size,
+      lobby.output_signal(client),
+      () => shared_state.read(Shared, state => state.has_output(client)),
+    )
+  })
 }
 
 // Riders can pass to each other for ever, and at full speed that would fill the outbox of a player
