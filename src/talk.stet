@@ -19,7 +19,9 @@ const welcome = "welcome: this is One Gear Higher. Type join NAME, or help"
 pub const options: listener.Options = listener.Options {
   shutdown_timeout: 4s,
   files_per_connection: 0,
-  memory_per_connection: 2 * lobby.max_outbox_size,
+  // A client that doesn't read can fill the listener's buffers, as well as two outboxes: the one
+  // that's being sent, and the next. The worst that was measured is 216 KB in all.
+  memory_per_connection: (192 << 10) + 2 * lobby.max_outbox_size,
   limits: tasks.Limits { cpu: :per_slice(10s), memory: 2 << 20 },
 }
 
