@@ -2,6 +2,8 @@ const everyone: List<Name> = ["ann", "bob", "cy", "di", "ed", "flo"]
 
 // A game on Mill Lane, downhill from 20/20, with ann to play. Chapel Hill comes next.
 fn with_hands(hands: [List<Teeth>]) -> Game {
+  require 1 <= hands.size <= 6, hands.all(cards => not cards.is_empty())
+
   first: List<Road> = [:mill_lane, :chapel_hill]
   Game {
     racing: List.filled_by(hands.size, at => Rider { name: everyone[at], hand: hands[at] }),
