@@ -73,6 +73,40 @@ spec fn Room.waits_for(self, client: ClientId) -> Bool {
     and @seats.any(seat => seat.client == client and seat.name == race.game.on_turn())
 }
 
+// The game that a table has to hold after a move, which is none if the move ended it. Only claims
+// call this and the next three. They aren't spec functions, because those can't call what edits.
+fn settled(take moved: Game) -> Game? {
+  if moved.is_over() { return none }
+  _ = moved.pass_while_stuck()
+  moved
+}
+
+fn after_play(take before: Game, shift: Shift) -> Game? {
+  before.play(before.on_turn(), shift) catch _ { return before }
+  settled(before)
+}
+
+fn after_pass(take before: Game) -> Game? {
+  _ = before.pass(before.on_turn()) catch _ { return before }
+  settled(before)
+}
+
+fn after_leaving(take before: Game, name: Name) -> Game? {
+  if not before.is_racing(name) { return before }
+  had_turn = before.on_turn() == name
+  _ = before.abandon(name)
+  if had_turn or before.is_over() { settled(before) } else { before }
+}
+
+spec fn Room.held_game(self) -> Game? { @race?.game }
+
+// Whether these are the earlier seats, except that this client no longer has a missed turn.
+spec fn Room.has_forgiven(self, earlier: [Seat], client: ClientId) -> Bool {
+  @seats.size == earlier.size and every at, seat in earlier {
+    @seats[at] == if seat.client == client { Seat { ..seat, missed_turns: 0 } } else { seat }
+  }
+}
+
 fn Room.announce(self, edit mail: Mail, text: Str) {
   for seat in @seats { mail.tell(seat.client, text) }
 }
@@ -92,7 +126,10 @@ pub fn Room.join(edit self, edit mail: Mail, client: ClientId, name: Name, now: 
   spec is_taken = (old @seats).any(seat => seat.name == name)
   spec is_busy = (old @joins_left).remaining(join_limit, now) < 1
   claim succeeds == (old @race is none and old @seats.size < 6 and not is_taken and not is_busy)
-  claim if succeeds { @seats == old @seats + [Seat { client, name }] }
+  claim if succeeds {
+    @seats == old @seats + [Seat { client, name }] and @race is none
+  }
+
   claim if fails Refusal(reason) {
     identical(self, old self) and match reason {
       :game_running => @race is not none
@@ -119,6 +156,8 @@ pub fn Room.leave(edit self, edit mail: Mail, client: ClientId, now: MonotonicTi
   claim terminates
   claim @seats == (old @seats).filter(seat => seat.client != client)
   claim if (old self).waits_for(client) { @has_fresh_turn(now) }
+  spec leaver = (old @seats)[(old self).seat_of(client)].name
+  claim @held_game() == if old @race is some(was) { after_leaving(was.game, leaver) } else { none }
 
   // Anyone else's leaving neither takes the turn from its player nor changes their deadline.
   claim if old @race is some(was) and @race is some(race) and not (old self).waits_for(client) {
@@ -176,6 +215,14 @@ pub fn Room.start(edit self, edit mail: Mail, seed: Int, now: MonotonicTime) fai
   claim terminates
   claim succeeds == (old @race is none and old @seats.size >= 3)
   claim if succeeds { @race is not none and @has_fresh_turn(now) }
+  claim if succeeds {
+    @seats == (old @seats).map(seat => Seat { ..seat, missed_turns: 0 })
+  }
+
+  claim if succeeds {
+    @held_game() == settled(game.deal(@seats.map(seat => seat.name), seed))
+  }
+
   claim if fails Refusal(reason) {
     identical(self, old self)
       and reason == if @race is none { :too_few_players } else { :game_running }
@@ -199,9 +246,11 @@ pub fn Room.play(edit self, edit mail: Mail, client: ClientId, shift: Shift, now
     == (old @race is some(race)
       and (old self).waits_for(client)
       and race.game.allows(race.game.on_turn(), shift))
-  claim if succeeds { @has_fresh_turn(now) }
+  claim if succeeds { @has_fresh_turn(now) and @has_forgiven(old @seats, client) }
   claim if fails { identical(self, old self) and mail == old mail }
   claim if fails Refusal(reason) { reason is :no_game and @race is none }
+
+  claim if succeeds and old @race is some(was) { @held_game() == after_play(was.game, shift) }
 
   // Trying a shift tells whether a hand holds its cards, so only a player's own is ever tried.
   claim before Game.play(_, player, tried) {
@@ -233,7 +282,8 @@ pub fn Room.pass(edit self, edit mail: Mail, client: ClientId, now: MonotonicTim
   claim never panics
   claim terminates
   claim succeeds == (old self).waits_for(client)
-  claim if succeeds { @has_fresh_turn(now) }
+  claim if succeeds and old @race is some(was) { @held_game() == after_pass(was.game) }
+  claim if succeeds { @has_fresh_turn(now) and @has_forgiven(old @seats, client) }
   claim if fails { identical(self, old self) and mail == old mail }
   claim if fails Refusal(reason) { reason is :no_game and @race is none }
   claim if fails game.Refusal(reason) { reason is :not_your_turn and @race is not none }
@@ -262,6 +312,10 @@ pub fn Room.expire_turn(edit self, edit mail: Mail, now: MonotonicTime) -> Clien
   claim terminates
   spec is_late = old @race is some(race) and race.turn_ends <= now
   claim if not is_late { result is none and identical(self, old self) }
+
+  claim if is_late and result is none and old @race is some(was) {
+    @held_game() == after_pass(was.game)
+  }
 
   // A late turn is always counted, and only against the player whose turn it was.
   claim if is_late {
@@ -296,6 +350,7 @@ pub fn Room.expire_turn(edit self, edit mail: Mail, now: MonotonicTime) -> Clien
 // Ends the game, or else goes on to the next player who has a choice to make.
 fn Room.advance(edit self, edit mail: Mail, take next: Game, now: MonotonicTime) {
   proved require has_seats(@seats, next)
+  claim @held_game() == settled(old next)
   claim never panics
 
   if next.is_over() {
