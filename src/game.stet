@@ -4,7 +4,7 @@ part privacy
 import random
 import ./command { Name }
 import ./gear { Fault, Gear, Shift, Teeth }
-import ./hand
+import ./hand { Hand }
 import ./road { Road, Route }
 
 pub const min_players = 3
@@ -14,7 +14,7 @@ const hand_size = 10
 
 pub type Refusal = not_your_turn | not_in_hand | illegal(Fault)
 
-data Rider { name: Name, hand: List<Teeth> }
+data Rider { name: Name, hand: Hand }
 
 pub type Game {
   racing: List<Rider>,  // in the order of their turns, from whose turn it is now
@@ -41,7 +41,7 @@ pub fn deal(names: [Name], seed: Int) -> Game {
   }
 
   claim result.racing.size == names.size and result.passes == 0
-  claim every rider in result.racing { rider.hand.size == 10 }
+  claim every rider in result.racing { rider.hand.size() == 10 }
   claim result.gear == result.roads[0].start()
 
   var rng = random.new(seed), order = copy names, roads = copy Road.all[..]
@@ -52,7 +52,7 @@ pub fn deal(names: [Name], seed: Int) -> Game {
 
   racing = List.filled_by(order.size, at => Rider {
     name: order[at],
-    hand: cards[at * hand_size..(at + 1) * hand_size].sorted(),
+    hand: Hand(cards[at * hand_size..(at + 1) * hand_size].sorted()),
   })
 
   proof permutation_distinct(order, names, name => name)
@@ -98,7 +98,7 @@ pub fn Game.is_racing(self, name: Name) -> Bool { @racing.any(rider => rider.nam
 pub spec fn Game.allows(self, name: Name, shift: Shift) -> Bool {
   @racing.size > 1
     and @racing[0].name == name
-    and hand.can_pay(@racing[0].hand, shift)
+    and hand.can_pay(@racing[0].hand.cards(), shift)
     and gear.is_legal(@gear, @gear.after(shift), @roads[0].slope)
 }
 
@@ -107,7 +107,7 @@ pub spec fn Game.may_refuse(self, name: Name, shift: Shift, reason: Refusal) -> 
   has_turn = @racing.size > 1 and @racing[0].name == name
   match reason {
     :not_your_turn => not has_turn
-    :not_in_hand => has_turn and not hand.can_pay(@racing[0].hand, shift)
+    :not_in_hand => has_turn and not hand.can_pay(@racing[0].hand.cards(), shift)
     :illegal(fault) =>
       has_turn and gear.is_at_fault(@gear, @gear.after(shift), @roads[0].slope, fault)
   }
@@ -121,7 +121,7 @@ pub fn Game.shifts(self, name: Name) -> List<Shift> {
   claim result.all_distinct(shift => shift)
 
   if not @is_turn_of(name) { return [] }
-  hand.legal_shifts(@racing[0].hand, @gear, @road().slope)
+  hand.legal_shifts(@racing[0].hand.cards(), @gear, @road().slope)
 }
 
 pub fn Game.play(edit self, name: Name, shift: Shift) fails Refusal {
@@ -138,14 +138,14 @@ pub fn Game.play(edit self, name: Name, shift: Shift) fails Refusal {
   // goes to the back or, with no cards left, takes the best place that is still free.
   claim if succeeds {
     others = (old @racing)[1..]
-    before = (old @racing)[0].hand
+    before = (old @racing)[0].hand.cards()
     if @finished == old @finished {
       last = @racing[@racing.size - 1]
       @racing == others + [last]
         and last.name == name
         and not last.hand.is_empty()
         and every card: Teeth {
-          hand.copies(last.hand, card) == hand.copies(before, card) - hand.cost(shift, card)
+          hand.copies(last.hand.cards(), card) == hand.copies(before, card) - hand.cost(shift, card)
         }
     } else {
       @racing == others
@@ -155,12 +155,12 @@ pub fn Game.play(edit self, name: Name, shift: Shift) fails Refusal {
   }
 
   if not @is_turn_of(name) { fail Refusal.not_your_turn }
-  if not hand.holds(@racing[0].hand, shift) { fail Refusal.not_in_hand }
+  if not hand.holds(@racing[0].hand.cards(), shift) { fail Refusal.not_in_hand }
   next = @gear.after(shift)
   if gear.fault(@gear, next, @road().slope) is some(fault) { fail Refusal.illegal(fault) }
 
   var rider = @racing.remove(0)
-  hand.pay(edit rider.hand, shift)
+  rider.hand.pay(shift)
   if rider.hand.is_empty() { @finished.push(name) } else { @racing.push(rider) }
   @gear = next
   @passes = 0
@@ -242,7 +242,7 @@ pub fn Game.pass_while_stuck(edit self) -> List<ForcedPass> {
   // One rider's first card opens the road `goal`. The chain drops `drops_left` more times before
   // that road begins, and it can't drop again without the turn coming to that rider.
   spec rider = @racing[0]
-  spec card = rider.hand[0]
+  spec card = rider.hand.cards()[0]
   spec goal = road.opened_by(card)
   spec var at = 0
   spec var drops_left = if @roads[0] == goal { 12 } else { @roads.find(goal) else 0 }
@@ -329,20 +329,20 @@ pub data View {
 }
 
 pub fn Game.view(self, name: Name) -> View {
-  claim every rider in @racing { rider.name != name or result.hand == rider.hand }
+  claim every rider in @racing { rider.name != name or result.hand == rider.hand.cards() }
   claim @is_racing(name) or result.hand.is_empty()
   claim result.route.road == @roads[0] and result.route.next == @roads[1] and result.gear == @gear
   claim result.hand_sizes.size == @racing.size
   claim every at, rider in @racing {
-    result.hand_sizes[at].0 == rider.name and result.hand_sizes[at].1 == rider.hand.size
+    result.hand_sizes[at].0 == rider.name and result.hand_sizes[at].1 == rider.hand.size()
   }
 
   View {
     route: @route(),
     gear: @gear,
-    hand_sizes: @racing.map(rider => (rider.name, Int(rider.hand.size))),
+    hand_sizes: @racing.map(rider => (rider.name, rider.hand.size())),
     hand: match @racing.find_where(rider => rider.name == name) {
-      some(at) => @racing[at].hand
+      some(at) => @racing[at].hand.cards()
       none => []
     },
   }

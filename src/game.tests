@@ -6,7 +6,7 @@ fn with_hands(hands: [List<Teeth>]) -> Game {
 
   first: List<Road> = [:mill_lane, :chapel_hill]
   Game {
-    racing: List.filled_by(hands.size, at => Rider { name: everyone[at], hand: hands[at] }),
+    racing: List.filled_by(hands.size, at => Rider { name: everyone[at], hand: Hand(hands[at]) }),
     roads: first + Road.all.filter(road => not first.has(road)),
     gear: Road.mill_lane.start(),
   }
@@ -15,8 +15,8 @@ fn with_hands(hands: [List<Teeth>]) -> Game {
 test "six players share out the whole deck" (seed: Int) {
   game = deal(everyone, seed)
   expect game.ranking().sorted() == everyone
-  expect game.racing.all(rider => rider.hand.size == 10)
-  cards = game.racing.flat_map(rider => rider.hand)
+  expect game.racing.all(rider => rider.hand.size() == 10)
+  cards = game.racing.flat_map(rider => copy rider.hand.cards())
   for size in gear.sizes { expect cards.count(card => card == size) == 5 }
   expect game.roads.size == 12 and Road.all.all(road => game.roads.has(road))
 }

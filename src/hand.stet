@@ -3,6 +3,17 @@ must only panic explicitly
 
 import ./gear { Gear, Shift, Slope, Teeth }
 
+// Even game.stet can only read the cards by calling `cards`, and main.stet says what may call that.
+pub type Hand { held: List<Teeth> }
+
+pub fn Hand.new(take held: List<Teeth>) -> Hand { Hand { held } }
+
+pub fn Hand.size(self) -> Int { @held.size }
+
+pub fn Hand.is_empty(self) -> Bool { @held.is_empty() }
+
+pub fn Hand.cards(self) -> [Teeth] { @held }
+
 pub spec fn copies(hand: [Teeth], card: Teeth) -> Int { hand.count(each => each == card) }
 
 // How many cards of one size a shift uses up.
@@ -41,18 +52,18 @@ fn discard(edit hand: List<Teeth>, played: Teeth) {
   hand.remove(hand.find(played) else panic("the hand holds the card"))
 }
 
-pub fn pay(edit hand: List<Teeth>, shift: Shift) {
-  proved require can_pay(hand, shift)
-  claim hand.size == old hand.size - if shift is :both(_, _) { 2 } else { 1 }
+pub fn Hand.pay(edit self, shift: Shift) {
+  proved require can_pay(@held, shift)
+  claim @held.size == old @held.size - if shift is :both(_, _) { 2 } else { 1 }
   claim every card: Teeth {
-    copies(hand, card) == copies(old hand, card) - cost(shift, card)
+    copies(@held, card) == copies(old @held, card) - cost(shift, card)
   }
 
   match shift {
-    :front(card) | :rear(card) => discard(edit hand, card)
+    :front(card) | :rear(card) => discard(edit @held, card)
     :both(front, rear) => {
-      discard(edit hand, front)
-      discard(edit hand, rear)
+      discard(edit @held, front)
+      discard(edit @held, rear)
     }
   }
 }

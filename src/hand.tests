@@ -15,9 +15,9 @@ test "one card can't go on both wheels" {
 }
 
 test "paying takes one copy for each wheel" {
-  var hand: List<Teeth> = [12, 20, 20, 20, 30]
-  pay(edit hand, :both(20, 20))
-  expect hand == [12, 20, 30]
-  pay(edit hand, :rear(12))
-  expect hand == [20, 30]
+  var hand = Hand([12, 20, 20, 20, 30])
+  hand.pay(:both(20, 20))
+  expect hand.cards() == [12, 20, 30]
+  hand.pay(:rear(12))
+  expect hand.cards() == [20, 30]
 }

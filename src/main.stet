@@ -7,12 +7,15 @@ import net
 import tasks
 import server/listener
 import ./game { Game }
+import ./hand { Hand }
 import ./lobby { Shared }
 import ./room { Room }
 import ./talk
 
-// Only these functions can learn what's in a hand, and their claims say who is told. privacy.stet
-// proves that the rest of Game's methods give nothing away.
+// Only these methods of Game can read cards, and privacy.stet proves what each gives away.
+claim never uses Hand.cards except [Game.view, Game.shifts, Game.play]
+
+// Only these functions can call those, and their claims say who is told.
 claim never uses Game.view except [Room.show, Room.prompt]
 claim never uses Game.shifts except [Room.prompt, Game.pass_while_stuck]
 claim never uses Game.pass_while_stuck except [Room.advance]

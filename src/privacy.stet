@@ -1,6 +1,6 @@
 // Proves that nothing a Game answers a player depends on the cards in anyone else's hand. Each
-// proof compares two games that look the same to that player. Nothing calls this code, so give each
-// new `pub` method of Game a proof here.
+// proof compares two games that look the same to that player. A method that reads
+// cards has to be listed in main.stet, and then needs a proof here. Nothing calls this code.
 part of game
 
 // A game with the other players' cards left out.
@@ -16,7 +16,11 @@ spec data Sight {
 spec data SeenRider { name: Name, hand_size: Int, hand: List<Teeth> }
 
 spec fn Rider.seen_by(self, viewer: Name) -> SeenRider {
-  SeenRider { name: @name, hand_size: @hand.size, hand: if @name == viewer { @hand } else { [] } }
+  SeenRider {
+    name: @name,
+    hand_size: @hand.size(),
+    hand: if @name == viewer { @hand.cards() } else { [] },
+  }
 }
 
 spec fn Game.seen_by(self, viewer: Name) -> Sight {
@@ -37,7 +41,7 @@ pub proof fn other_hands_are_hidden(a: Game, b: Game, name: Name) {
   require every at, rider in a.racing {
     other = b.racing[at]
     rider.name == other.name
-      and rider.hand.size == other.hand.size
+      and rider.hand.size() == other.hand.size()
       and (rider.name != name or rider.hand == other.hand)
   }
 
