@@ -3,7 +3,8 @@
 import shared_state { SharedState, Table, Tx, Visitor }
 import tasks
 import ./command { Command, Name }
-import ./room { ClientId, Mail, Room }
+import ./letters { ClientId, Mail }
+import ./room { Room }
 import ./words
 
 pub const max_outbox_size = 32 << 10  // A client that falls further behind is disconnected.
@@ -71,15 +72,15 @@ fn Lobby.deliver(edit self, edit tx: Tx, mail: Mail) {
   claim every reader: ClientId {
     if (old @clients).get(reader) is some(was) {
       @clients.get(reader) is some(now)
-        and now.outbox.has_gained(was.outbox, text_for(mail.letters, reader))
+        and now.outbox.has_gained(was.outbox, text_for(mail.letters(), reader))
     }
   }
 
-  for at, (client, text) in mail.letters {
+  for at, (client, text) in mail.letters() {
     invariant every reader: ClientId {
       if (old @clients).get(reader) is some(was) {
         @clients.get(reader) is some(now)
-          and now.outbox.has_gained(was.outbox, text_for(mail.letters[..at], reader))
+          and now.outbox.has_gained(was.outbox, text_for(mail.letters()[..at], reader))
       }
     }
 
@@ -92,7 +93,7 @@ fn Lobby.deliver(edit self, edit tx: Tx, mail: Mail) {
 }
 
 pub fn Lobby.tell(edit self, edit tx: Tx, client: ClientId, text: Str) {
-  var mail = Mail {}
+  var mail = Mail()
   mail.tell(client, text)
   @deliver(edit tx, mail)
 }
@@ -107,7 +108,7 @@ pub fn Lobby.connect(edit self) -> ClientId {
 // This is a cleanup, so it has to be safe to repeat.
 pub fn Lobby.disconnect(edit self, edit tx: Tx, client: ClientId) {
   if not @clients.has(client) { return }
-  var mail = Mail {}
+  var mail = Mail()
   @unseat(edit mail, client)
   @deliver(edit tx, mail)
   @clients.remove(client)
@@ -129,7 +130,7 @@ pub fn Lobby.run(edit self, edit tx: Tx, client: ClientId, command: Command) {
     reason == if (old self).is_seated(client) { :already_seated } else { :not_seated }
   }
 
-  var mail = Mail {}
+  var mail = Mail()
   now = Clock.monotonic()
   match command {
     :join(player, name) => {
@@ -155,7 +156,7 @@ pub fn Lobby.run(edit self, edit tx: Tx, client: ClientId, command: Command) {
 
 fn Lobby.expire_turn(edit self, edit tx: Tx, name: Name, now: MonotonicTime) {
   edit overdue = @rooms.get_to_edit(name) else return  // Everyone may have left since it was found.
-  var mail = Mail {}
+  var mail = Mail()
   if overdue.expire_turn(edit mail, now) is some(absent) { @unseat(edit mail, absent) }
   @deliver(edit tx, mail)
 }

@@ -8,7 +8,8 @@ import tasks
 import server/listener
 import ./game { Game }
 import ./hand { Hand }
-import ./lobby { Shared }
+import ./letters { Mail }
+import ./lobby { Lobby, Shared }
 import ./room { Room }
 import ./talk
 
@@ -20,6 +21,9 @@ claim never uses Game.view except [Room.show, Room.prompt]
 claim never uses Game.shifts except [Room.prompt, Game.pass_while_stuck]
 claim never uses Game.pass_while_stuck except [Room.advance]
 claim never uses Game.play except [Room.play]
+
+// A letter is only read to put it in the outbox that it's addressed to.
+claim never uses Mail.letters except [Lobby.deliver]
 
 type TurnSeconds = Int where 1 <= it <= 86_400
 

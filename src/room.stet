@@ -3,6 +3,7 @@ import rate_limit { Bucket, BucketLimit }
 import ./command { Name }
 import ./game { Game, View, max_players, min_players }
 import ./gear { Shift }
+import ./letters { ClientId, Mail }
 import ./words
 
 const max_missed_turns = 2  // in a row, after which a player loses their seat
@@ -11,22 +12,7 @@ const max_missed_turns = 2  // in a row, after which a player loses their seat
 // keeps the count, since a stranger could use a new connection each time.
 const join_limit = BucketLimit { n: 2, per: 1s, burst: 30 }
 
-pub type ClientId = Int
 pub type Refusal = name_taken | table_full | too_busy | too_few_players | game_running | no_game
-
-// Lines for clients, in the order that they should arrive.
-pub data Mail { letters: List<(ClientId, Text)> = [] }
-
-pub fn Mail.tell(edit self, client: ClientId, text: Str) { @letters.push((client, "{text}\n")) }
-
-// Whether this is the earlier mail and one more letter, with this text for this client.
-spec fn Mail.has_gained(self, earlier: Mail, client: ClientId, text: Str) -> Bool {
-  count = earlier.letters.size
-  @letters.size == count + 1
-    and @letters[..count] == earlier.letters
-    and @letters[count].0 == client
-    and @letters[count].1 == text + "\n"
-}
 
 data Seat { client: ClientId, name: Name, missed_turns: Size = 0 }
 

@@ -5,7 +5,7 @@ import tasks
 const everyone: List<Name> = ["ann", "bob", "cy", "di", "ed", "flo"]
 
 fn Mail.for_client(self, client: ClientId) -> Text {
-  @letters.filter(letter => letter.0 == client).map(letter => letter.1).join("")
+  @letters().filter(letter => letter.0 == client).map(letter => letter.1).join("")
 }
 
 fn now() -> MonotonicTime { Clock.monotonic() }
@@ -13,7 +13,7 @@ fn now() -> MonotonicTime { Clock.monotonic() }
 fn Room.on_turn(self) -> Seat { @seats[@seat_on_turn(@running())] }
 
 fn started(edit mail: Mail, players: Int, seed: Int) -> Room {
-  var room = Room("main", 60s, now()), greetings = Mail {}
+  var room = Room("main", 60s, now()), greetings = Mail()
   for client in 0..players { room.join(edit greetings, client, everyone[client], now()) }
   room.start(edit mail, seed, now())
   room
@@ -21,12 +21,12 @@ fn started(edit mail: Mail, players: Int, seed: Int) -> Room {
 
 // Seed 1 deals three players a game that ann leads, uphill from 24/14.
 fn three_started() -> Room {
-  var mail = Mail {}
+  var mail = Mail()
   started(edit mail, 3, 1)
 }
 
 test "a table takes 30 joins at once and then two a second, not counting those that it refuses" {
-  var room = Room("main", 60s, now()), mail = Mail {}
+  var room = Room("main", 60s, now()), mail = Mail()
   for _ in 0..5 {
     for client, name in everyone { room.join(edit mail, client, name, now()) }
     expect room.join(edit mail, 6, "gus", now()) fails :table_full
@@ -41,7 +41,7 @@ test "a table takes 30 joins at once and then two a second, not counting those t
 }
 
 test "the deal shows a player their hand, the road, and their shifts if they lead" {
-  var mail = Mail {}
+  var mail = Mail()
   _ = started(edit mail, 3, 1)
   expect mail.for_client(0) == """
     start: the order of play is ann, bob, cy
@@ -62,7 +62,7 @@ test "the deal shows a player their hand, the road, and their shifts if they lea
 }
 
 test "the table hears of plays, passes and a dropped chain" {
-  var room = three_started(), mail = Mail {}
+  var room = three_started(), mail = Mail()
   room.play(edit mail, 0, :both(30, 18), now())
   expect mail.for_client(2) == """
     played: ann, both 30 18, for 30/18 (1.667)
@@ -72,7 +72,7 @@ test "the table hears of plays, passes and a dropped chain" {
 
   room.pass(edit mail, 1, now())
   room.pass(edit mail, 2, now())
-  mail = Mail {}
+  mail = Mail()
   room.pass(edit mail, 0, now())
   expect mail.for_client(2) == """
     passed: ann
@@ -84,12 +84,12 @@ test "the table hears of plays, passes and a dropped chain" {
 }
 
 test "a game goes on without those who leave, until one player is left" {
-  var room = three_started(), mail = Mail {}
+  var room = three_started(), mail = Mail()
   room.leave(edit mail, 0, now())
   expect mail.for_client(2)
     == "left: ann\ntable: main has bob, cy\nturn: bob, to go lower than 24/14 (1.714)\n"
 
-  mail = Mail {}
+  mail = Mail()
   room.leave(edit mail, 2, now())
   expect mail.for_client(1) == """
     left: cy
@@ -104,10 +104,10 @@ test "a game goes on without those who leave, until one player is left" {
 }
 
 test "whoever passed last leads, when it's a leaver who drops the chain" {
-  var room = three_started(), mail = Mail {}
+  var room = three_started(), mail = Mail()
   room.pass(edit mail, 0, now())
   room.pass(edit mail, 1, now())
-  mail = Mail {}
+  mail = Mail()
   room.leave(edit mail, 2, now())
   expect mail.for_client(0) == """
     left: cy
@@ -121,13 +121,13 @@ test "whoever passed last leads, when it's a leaver who drops the chain" {
 
 // Lets the current turn run out, and returns who should lose their seat for it.
 fn Room.run_out(edit self) -> ClientId? {
-  var mail = Mail {}
+  var mail = Mail()
   _ = tasks.sleep(60s)
   @expire_turn(edit mail, now())
 }
 
 test "only missed turns in a row cost a seat" {
-  var room = three_started(), mail = Mail {}
+  var room = three_started(), mail = Mail()
   expect room.run_out() is none  // ann
   expect room.run_out() is none  // bob
   expect room.run_out() is none  // cy, who then leads on the next road
@@ -140,7 +140,7 @@ test "only missed turns in a row cost a seat" {
 }
 
 test "a turn that has just been played doesn't cost the next player theirs" {
-  var room = three_started(), mail = Mail {}
+  var room = three_started(), mail = Mail()
   _ = tasks.sleep(60s)
   found_overdue = now()
   expect room.is_overdue(found_overdue)
@@ -150,10 +150,10 @@ test "a turn that has just been played doesn't cost the next player theirs" {
 }
 
 test "look shows the shifts and the time left only to the player whose turn it is" {
-  var room = three_started(), mail = Mail {}
+  var room = three_started(), mail = Mail()
   room.play(edit mail, 0, :both(30, 18), now())
   _ = tasks.sleep(20s)
-  mail = Mail {}
+  mail = Mail()
   room.look(edit mail, 0, now())
   expect mail.for_client(0) == """
     table: main has ann, bob, cy
@@ -176,7 +176,7 @@ test "whatever players do, the turn rests with a seated player who has a shift, 
   players: Players,
   seed: Int,
 ) {
-  var mail = Mail {}, rng = random.new(seed)
+  var mail = Mail(), rng = random.new(seed)
   var room = started(edit mail, players, seed)
   while room.race is not none {
     for seat in room.seats { room.look(edit mail, seat.client, now()) }
@@ -187,7 +187,7 @@ test "whatever players do, the turn rests with a seated player who has a shift, 
       expect not lines.contains("shift:") or seat == room.on_turn()
     }
 
-    mail = Mail {}
+    mail = Mail()
     seat = room.on_turn()
     shifts = room.running().shifts(seat.name)
     expect not shifts.is_empty()

@@ -7,8 +7,9 @@ import tasks
 import server/listener
 import ./command { Command }
 import ./game
+import ./letters { ClientId }
 import ./lobby { Shared }
-import ./room { ClientId }
+import ./room
 import ./words
 
 const max_line_size = 256
