@@ -44,6 +44,12 @@ pub fn Lobby.has_output(self, client: ClientId) -> Bool { @clients.at(client).ou
 pub fn Lobby.is_seated(self, client: ClientId) -> Bool { @clients.at(client).room is not none }
 
 pub fn Lobby.take_outbox(edit self, client: ClientId) -> Outbox {
+  // The client gets all of their own outbox, once, and nobody else's is touched.
+  claim result == (old @clients).at(client).outbox and @clients.at(client).outbox == Outbox {}
+  claim every other: ClientId {
+    other == client or @clients.get(other) == (old @clients).get(other)
+  }
+
   replace(edit @clients.at_to_edit(client).outbox, Outbox {})
 }
 
@@ -128,6 +134,11 @@ fn Lobby.room_of(edit self, client: ClientId) -> edit Room fails Refusal {
 pub fn Lobby.run(edit self, edit tx: Tx, client: ClientId, command: Command) {
   claim if fails Refusal(reason) {
     reason == if (old self).is_seated(client) { :already_seated } else { :not_seated }
+  }
+
+  // Whoever could guess the seed would know every hand.
+  claim before Room.start(_, _, seed, _) {
+    last Random.below(choices) returned drawn and drawn == seed and choices > 1 << 62
   }
 
   var mail = Mail()

@@ -22,6 +22,18 @@ test "nothing is left of a game once its players have hung up" {
   expect state.clients.is_empty() and state.rooms.is_empty()
 }
 
+test "no two games are dealt alike" {
+  var state = Lobby { turn_time: 60s }, tx = Tx.for_test(), deals = Set<Text>()
+  clients = [state.connect(), state.connect(), state.connect()]
+  for _ in 0..200 {
+    for client in clients { state.run(edit tx, client, :join("p{client}", "main")) }
+    for client in clients { _ = state.take_outbox(client) }
+    state.run(edit tx, clients[0], :start)
+    expect deals.add(clients.map(client => state.take_outbox(client).text).join(""))
+    for client in clients { state.run(edit tx, client, :leave) }
+  }
+}
+
 const table_names: List<Name> = ["main", "club"]
 
 // The tables and the clients agree on who sits where. If they didn't, ending a turn could panic,
