@@ -27,6 +27,14 @@ pub type Lobby {
   rooms: Table<Name, Room> = Table(),
   next_client: ClientId = 0,
 }
+  claim every client: ClientId { client < @next_client or not @clients.has(client) }
+  // The lobby and each table agree on who sits there.
+  claim every client: ClientId {
+    every name: Name {
+      (@clients.get(client) is some(found) and found.room == name)
+        == (@rooms.get(name) is some(seating) and seating.has_client(client))
+    }
+  }
 
 fn Lobby.visit_tables(edit self, edit visitor: Visitor) {
   @clients.visit(edit visitor)
@@ -121,6 +129,8 @@ pub fn Lobby.disconnect(edit self, edit tx: Tx, client: ClientId) {
 }
 
 fn Lobby.unseat(edit self, edit mail: Mail, client: ClientId) {
+  claim @clients.get(client) is some(found) and found.room is none
+
   name = @clients.at_to_edit(client).room.take() else return
   @rooms.at_to_edit(name).leave(edit mail, client, Clock.monotonic())
   if @rooms.at(name).is_empty() { @rooms.remove(name) }
