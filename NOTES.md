@@ -12,6 +12,12 @@ SPEC.md is a brief, so these were decided here. Each is the owner's to change.
 - **Does the jump limit cover each wheel, or both together?** Each wheel by itself.
 - **What are the numbers?** The spec gives none. Those in README.md were picked by playing simulated
   games, so that a turn offers about four shifts and no card is ever unplayable for good.
+- **May a seat be held for ever?** Here it may. Six idle clients can fill the table `main`, and riders
+  who all keep passing never end their game. Others can use another table. The alternative is to
+  unseat the idle, and to end a game after a round of the road deck with no play.
+- **Does the shuffle have to resist a determined cheat?** It uses a fast generator that isn't meant for
+  secrets, with a 63-bit seed. Whoever could search those seeds would learn every hand from what they
+  see of a game. For play with stakes, draw each card from the system's randomness instead.
 
 ## Rules that must always hold
 1. A play has to beat the gear: higher downhill, lower uphill. An equal ratio never beats it.
@@ -22,6 +28,7 @@ SPEC.md is a brief, so these were decided here. Each is the owner's to change.
 5. Whoever empties their hand first ranks first, and everyone who was dealt in is ranked once.
 6. I'm shown my hand, and nobody else is.
 7. Nobody can hold up a game by going silent, hanging up or not reading, and no hand can jam it.
+8. Nothing that others type gets me disconnected, as long as I read 4 KB a second.
 
 ## Other rules that a player would notice
 - The order of play is drawn afresh for each game. The road deck is shuffled once, and goes round.

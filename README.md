@@ -61,13 +61,17 @@ Each of these holds for every input.
 - Every card can be played alone at the start of some road. The passing for players with no shift
   skips nobody who has one, and comes to one who has within 78 passes.
 
-**A table** (src/room.stet)
+**A table** (src/room.stet and lobby.stet)
+- After a deal, a play, a pass, a late turn or a leaving, the table holds the game that results from
+  making that move once, and then passing for those who have no shift.
+- The lobby and each table agree on who sits there.
 - Everyone who is still racing has a seat. A running game always has a deadline, and is waiting for a
   player who has a shift.
 - A deal, a play or a pass gives the next player a whole turn, and so does leaving in your own turn.
   A refused move doesn't shift the deadline, and nor does anyone else's leaving.
 - When the table is told that the deadline has come, it counts that against that player alone. The
-  first time it starts a new turn, and the second time it names them to be unseated.
+  first time it starts a new turn, and the second time it names them to be unseated. A play or a
+  pass clears that player's missed turn, and a deal clears everyone's.
 - Joining, starting, playing and passing are refused exactly when they have to be, for a true reason.
 - Nothing that a table is asked makes it panic, given that the client sits there, or for a join,
   doesn't yet. That condition is checked on every call.
@@ -75,20 +79,24 @@ Each of these holds for every input.
 **Hidden hands** (src/privacy.stet, and the claims in main.stet, room.stet and lobby.stet)
 - Your view of a game has your own cards. Nothing that a game answers you, refusals included, depends
   on which cards the others hold, except the cards that they play and when they have no shift.
-- Only two functions can word a line from a hand or from its shifts, and each addresses that line to
-  the hand's owner alone. A table tries a shift only on the hand of the player who asked for it.
-- A client's outbox gets the lines that are addressed to it, in order, and nobody else's. It loses
-  none until it's closed, which a `quit` or an overflow does.
+- Only three of a game's methods can read the cards that were dealt. Only two functions can word a
+  line from a hand or from its shifts, and each addresses that line to the hand's owner alone. A table
+  tries a shift only on the hand of the player who asked for it.
+- Only delivery can read an addressed line. It gives a client's outbox their own lines, in order, and
+  nobody else's, until a `quit` or an overflow closes it. Taking an outbox gives all of it, once.
+- The seed that the lobby gives each deal is drawn at random, from over 2^62.
 
-These proofs cover the methods that Game has today, so a new one needs a proof in privacy.stet. They
-say nothing of timing, or of how hard the shuffle is to guess.
+These proofs say nothing of timing, of code that shows the seed or compares a hand with a guess, or of
+how hard the seed is to work out from the cards (see NOTES.md).
 
 ## What's only tested
-- Reading commands, knowing whose they are, wording the lines, and writing an outbox to its socket.
-- That a table keeps the result of each move, and tells everyone of it.
+- Reading commands, knowing whose they are, and wording the lines.
+- That everyone is told of each move, that the lines are handed over for delivery, and that an outbox
+  is written to its own socket alone.
 - That the deal shares out the right deck, and that a game ends if players shift when they can.
-- That the lobby agrees with each table on who sits there, tells it when a deadline has come, and
-  unseats whom it names. That a play or a pass clears a missed turn.
+- That the lobby passes each command to its table, tells it when a deadline has come, and unseats whom
+  it names.
+- That others can't flood a player with news, and the limits on joins and passes that see to it.
 - Hang-ups, idle clients, clients that don't read, and players who act at the same time.
 
 test/play.py plays 100 games at once against the built server, with players who leave, quit or hang
