@@ -28,7 +28,7 @@ SPEC.md is a brief, so these were decided here. Each is the owner's to change.
 5. Whoever empties their hand first ranks first, and everyone who was dealt in is ranked once.
 6. I'm shown my hand, and nobody else is.
 7. Nobody can hold up a game by going silent, hanging up or not reading, and no hand can jam it.
-8. Nothing that others type gets me disconnected, as long as I read 4 KB a second.
+8. Others can't get me disconnected by flooding my table with more than an ordinary line can carry.
 
 ## Other rules that a player would notice
 - The order of play is drawn afresh for each game. The road deck is shuffled once, and goes round.
