@@ -1,25 +1,11 @@
 # Notes
 
 ## Open questions about the spec
-SPEC.md is a brief, so these were decided here. Each is the owner's to change.
-
-- **What is a dropped chain?** Here it's what ends a road: everyone who is still racing has passed
-  in a row. It isn't a penalty for a bad play, since a refused play has to leave the hand unchanged.
-- **When does the road deck turn?** Only when the chain drops. The new road card brings its own
-  starting gear, so there is no free lead: every play has a gear to beat and limits to fit.
-- **What is the chain's length?** The front teeth plus the rear teeth. It has a lower limit (the
-  slack) as well as an upper one.
-- **Does the jump limit cover each wheel, or both together?** Each wheel by itself.
-- **What are the numbers?** The spec gives none. Those in README.md were picked by playing simulated
-  games, so that a turn offers about four shifts and no card is ever unplayable for good.
-- **May a seat be held for ever?** Here it may. Six idle clients can fill the table `main`, and riders
-  who all keep passing never end their game. Others can use another table. The alternative is to
-  unseat the idle, and to end a game after a round of the road deck with no play.
-- **Does the shuffle have to resist a determined cheat?** It uses a fast generator that isn't meant for
-  secrets, with a 63-bit seed. Whoever could search those seeds would learn every hand from what they
-  see of a game. For play with stakes, draw each card from the system's randomness instead.
+None.
 
 ## Rules that must always hold
+These hold at every table, with computers or without.
+
 1. A play has to beat the gear: higher downhill, lower uphill. An equal ratio never beats it.
 2. The chain never hops too far, and is never too tight or too slack.
 3. A refused play costs me nothing, and I'm told a true reason. An accepted one costs exactly the
@@ -29,8 +15,23 @@ SPEC.md is a brief, so these were decided here. Each is the owner's to change.
 6. I'm shown my hand, and nobody else is.
 7. Nobody can hold up a game by going silent, hanging up or not reading, and no hand can jam it.
 8. Others can't get me disconnected by flooding my table with more than an ordinary line can carry.
+9. A computer can't cheat. It plays only shifts that I could play with its hand, and its choice depends
+   on nothing but that hand, the gear and the slope. Its hand is as hidden from me as a person's.
+10. Computers never hold up a game, never keep a person from a seat between games, and never keep a
+    table that has no person.
 
 ## Other rules that a player would notice
+- A dropped chain is what ends a road: everyone who is still racing has passed in a row. It's never a
+  penalty for a bad play.
+- The road deck turns only when the chain drops. The new road brings its own starting gear, so there is
+  no free lead: every play has a gear to beat and limits to fit.
+- The chain's length is the front teeth plus the rear teeth. It has a lower limit (the slack) as well as
+  an upper one.
+- The jump limit covers each wheel by itself.
+- The game's numbers are those in README.md.
+- A person may hold a seat for ever, since others can use another table. So six idle clients can fill
+  `main`, and people who all keep passing never end their game.
+- The game isn't for stakes, so the shuffle needn't resist a determined cheat.
 - The order of play is drawn afresh for each game. The road deck is shuffled once, and goes round.
 - A card may replace a wheel of its own size, as long as the other wheel's card beats the gear.
 - Everyone is told when the server passes for a player with no shift, and how many cards each holds.
@@ -47,3 +48,26 @@ SPEC.md is a brief, so these were decided here. Each is the owner's to change.
 - A mistyped command is refused, and a blank line is ignored. The connection is closed after a line of
   over 256 bytes, ten minutes with neither a seat nor a whole line, or falling far behind in reading
   (32 KB queued, or a minute without taking any).
+
+### Computer riders
+- Between games, anyone seated may type `bot` to seat a computer, or `unbot` to unseat the one that was
+  seated last. The table is told as for a person's joining or leaving.
+- A computer takes the first free name of `bot1`, `bot2` and so on. People may use such names too, so
+  `table:` lines, and no others, put ` (computer)` after a computer's name.
+- `bot` counts as a join, and is refused as one is: during a game, at a table of six, or when the table
+  is too busy. `unbot` is refused during a game, and otherwise if there's no computer.
+- Between games, a person who joins a full table replaces the computer that was seated last, which counts
+  as one join. Those already seated get its `left:` and `table:` lines first, and the newcomer doesn't.
+  A refused join unseats nobody, and every seated computer's name counts as taken.
+- A person who joins a table that then has fewer than three, counting computers, gets a hint about `bot`.
+- Computers count toward the three that a game needs, stay seated afterwards, and never start a game.
+- When the last person goes, in whatever way, the computers and any game go too. No computer takes over
+  a leaver's hand.
+- A computer is dealt in, ordered, ranked and passed for like anyone else. With a shift, it never passes.
+  It plays the one whose cards' distances from 21 teeth add up to the most. Of equals, it takes the
+  highest gear downhill, or the lowest uphill.
+- It plays half a second to two seconds after its `turn:` line, whatever others type and however long a
+  turn is. It never misses a turn, and the person after it gets a whole one.
+- Once no person is still racing, the computers finish at once, by the same choices. The table is told
+  only their `finished:` lines, and then the ranking. So if the last person in the race leaves, and that
+  drops the chain, the drop isn't announced.
