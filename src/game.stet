@@ -3,6 +3,7 @@ part privacy
 
 import random
 import ./command { Name }
+import ./computer
 import ./gear { Fault, Gear, Shift, Teeth }
 import ./hand { Hand }
 import ./road { Road, Route }
@@ -218,6 +219,19 @@ pub fn Game.offers_shift(self) -> Bool {
   not @shifts(@on_turn()).is_empty()
 }
 
+// What a computer would play in this turn.
+pub fn Game.computer_shift(self) -> Shift {
+  proved require @offers_shift()
+  claim @allows(@racing[0].name, result)
+  claim every shift: Shift {
+    if @allows(@racing[0].name, shift) {
+      not computer.is_better(shift, result, @gear, @roads[0].slope)
+    }
+  }
+
+  computer.choose(@shifts(@on_turn()), @gear, @road().slope)
+}
+
 // A pass that the server made. If it dropped the chain, there's a new route.
 pub data ForcedPass { name: Name, new_route: Route? }
 
@@ -320,7 +334,8 @@ pub fn Game.abandon(edit self, name: Name) -> Bool {
   true
 }
 
-// All that one player may know. Other modules can reach a hand only through this and `shifts`.
+// All that one player may know. Other modules can reach a hand only through this, `shifts` and
+// `computer_shift`.
 pub data View {
   route: Route,
   gear: Gear,

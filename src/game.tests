@@ -103,6 +103,12 @@ test "the server passes for riders with no shift, over as many roads as it takes
   expect game.pass_while_stuck() == []
 }
 
+test "a computer makes the same choice, whatever the others hold" (one: Teeth, other: Teeth) {
+  game = with_hands([[12, 18, 26, 28], [one], [one, other]])
+  expect game.shifts("ann") == [:front(26), :rear(18), :both(26, 18)]
+  expect game.computer_shift() == :both(26, 18)
+}
+
 test "a view has the player's own cards, and only the number of the others'" {
   var game = with_hands([[22], [12, 24], [26, 28, 30]])
   game.play("ann", :front(22))

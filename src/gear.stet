@@ -49,7 +49,7 @@ pub spec fn is_at_fault(from: Gear, to: Gear, slope: Slope, reason: Fault) -> Bo
 pub fn Gear.chain(self) -> Int { @front + @rear }
 
 // Positive if this gear is higher than the other, negative if it's lower, and 0 for equal ratios.
-fn Gear.compare(self, other: Gear) -> Int {
+pub fn Gear.compare(self, other: Gear) -> Int {
   claim (result > 0) == (wheel_turns(self) > wheel_turns(other))
   claim (result < 0) == (wheel_turns(self) < wheel_turns(other))
 

@@ -60,6 +60,15 @@ pub proof fn answers_hide_hands(a: Game, b: Game, viewer: Name) {
   other_hands_are_hidden(a, b, viewer)
 }
 
+// A computer's choice depends on nothing but its hand, the gear and the slope.
+pub proof fn computers_see_only_their_hands(a: Game, b: Game) {
+  require a.offers_shift(), b.offers_shift()
+  require a.racing[0].hand == b.racing[0].hand
+  require a.gear == b.gear, a.roads[0].slope == b.roads[0].slope
+
+  claim a.computer_shift() == b.computer_shift()
+}
+
 type Outcome<T> = accepted(T) | refused(Refusal)
 
 fn outcome<T>(move: fn() -> T fails Refusal) -> Outcome<T> {
