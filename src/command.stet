@@ -6,6 +6,7 @@ pub type Name = Text where 1 <= it.size <= 16 and it.bytes.all(c => c is 'a'..='
 
 pub type Command =
   | join(player: Name, table_name: Name)
+  | bot
   | start
   | play(Shift)
   | pass
@@ -28,6 +29,7 @@ pub fn parse(line: [u8]) -> Command fails Mistake {
   match text.words().list() {
     ["join", player] => :join(parse_name(player), "main")
     ["join", player, table_name] => :join(parse_name(player), parse_name(table_name))
+    ["bot"] => :bot
     ["start"] => :start
     ["front", card] => :play(:front(parse_card(card)))
     ["rear", card] => :play(:rear(parse_card(card)))

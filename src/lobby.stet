@@ -20,7 +20,7 @@ pub data Outbox { text: Text = "", is_last: Bool = false }
 
 data Client { room: Name? = none, outbox: Outbox = Outbox {} }
 
-// A table lasts only while someone sits at it, so the listener's limit on connections bounds both.
+// A table lasts only while a person sits at it, so the listener's limit on connections bounds both.
 pub type Lobby {
   turn_time: Duration,
   clients: Table<ClientId, Client> = Table(),
@@ -159,6 +159,7 @@ pub fn Lobby.run(edit self, edit tx: Tx, client: ClientId, command: Command) {
       @rooms.get_or_insert(name, Room(name, @turn_time, now)).join(edit mail, client, player, now)
       @clients.at_to_edit(client).room = name
     }
+    :bot => @room_of(client).add_computer(edit mail, now)
     :start => @room_of(client).start(edit mail, seed: Random.below(Int.max_value()), now)
     :play(shift) => @room_of(client).play(edit mail, client, shift, now)
     :pass => @room_of(client).pass(edit mail, client, now)
@@ -182,8 +183,8 @@ fn Lobby.expire_turn(edit self, edit tx: Tx, name: Name, now: MonotonicTime) {
   @deliver(edit tx, mail)
 }
 
-// Ends the turns that have run out. This isn't left to the player's own task, which may be stuck
-// writing to a client that doesn't read.
+// Ends the turns that have run out, which is also how computers get to play. This isn't left to a
+// player's own task, which may be stuck writing to a client that doesn't read.
 pub fn keep_time() {
   while tasks.sleep(1s) is :woke {
     now = Clock.monotonic()
@@ -191,7 +192,10 @@ pub fn keep_time() {
       shared_state.read(Shared, state => state.rooms.keys_where((_, each) => each.is_overdue(now)))
     for name in overdue {
       tasks.isolated(() => {
-        shared_state.change(Shared, (state, tx) => state.expire_turn(edit tx, name, now))
+        // The clock is read again, so that the time spent on other tables isn't taken from a turn.
+        shared_state.change(Shared, (state, tx) => {
+          state.expire_turn(edit tx, name, Clock.monotonic())
+        })
       }) catch why {
         Log.line("couldn't end a turn at table {name}: {why}")
       }

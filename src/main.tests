@@ -285,6 +285,7 @@ type Stage = before_a_game | during_a_game | after_finishing
 fn typed(wanted: Command, name: Str) -> Text {
   match wanted {
     :join(_, _) => "join {name}\n"
+    :bot => "bot\n"
     :start => "start\n"
     :play(shift) => "{words.shift(shift)}\n"
     :pass => "pass\n"
@@ -420,5 +421,105 @@ test "a shutdown doesn't wait for a seated player" with scenarios {
     expect since.exit_codes() == [0]
     expect checkpoint().at - since.at < 1000
     expect receive("ann") == "bye: the server is shutting down\n"
+  })
+}
+
+fn with_quick_turns(scenario: fn()) {
+  scenarios.run(main, settings: ["--listen", "127.0.0.1:8090", "--turn-seconds", "1"], scenario)
+}
+
+// Sends text, and returns all that arrives until one of the endings has.
+fn send_until(connection: Str, text: Str, endings: [Str]) -> Text {
+  write_bytes_until(connection, text, 10m, reply => endings.any(end => reply.bytes().contains(end)))
+    .bytes()
+    .utf8_lossy()
+}
+
+// Starts a game in which ann is the only person, and returns all that she's told until it's over.
+fn play_alone() -> Text {
+  var heard = send_until("ann", "start\n", ["go: "]), story = copy heard
+  while not heard.contains("over: ") {
+    heard = send_until("ann", "{first_shift(heard)}\n", ["go: ", "over: "])
+    story.add(heard)
+  }
+
+  story
+}
+
+test "one person and two computers make a game" with scenarios {
+  with_server(() => {
+    seat(["ann"])
+    expect send("ann", "bot\n") == "joined: bot1\ntable: main has ann, bot1 (computer)\n"
+    expect send("ann", "bot\n") == """
+      joined: bot2
+      table: main has ann, bot1 (computer), bot2 (computer)
+      ready: anyone may type start
+
+      """
+    wait(5m)
+    expect receive("ann") == ""
+
+    heard = send("ann", "start\nlook\nbot\n")
+    expect lines_after(heard, "cards: ")[0].count(" 10") == 3
+    expect heard.ends_with("refused: a game is under way at that table\n")
+  })
+}
+
+test "five computers play out a game with one-second turns, and stay seated" with scenarios {
+  with_quick_turns(() => {
+    seat(["ann"])
+    expect send("ann", "bot\n".repeat(6)).ends_with("start\nrefused: that table is full\n")
+    story = play_alone()
+    expect lines_after(story, "passed: ").all(line => line.ends_with(", who has no shift"))
+    expect not story.contains("(computer)")
+    expect lines_after(story, "rank: ").map(line => Text(line[2..])).sorted()
+      == ["ann", "bot1", "bot2", "bot3", "bot4", "bot5"]
+    expect send("ann", "look\n").count(" (computer)") == 5
+  })
+}
+
+type Milliseconds = Int where 0 <= it < 1000
+
+test "a computer plays after half a second and within two, whatever is typed meanwhile" (
+  delay: Milliseconds,
+) with scenarios {
+  noise = each("", "look\npass\nfront 20\nbot\nstart\n")
+  with_server(() => {
+    seat(["ann"])
+    _ = send_until("ann", "bot\nbot\nstart\n", ["go: "])
+    wait(1ms * delay)
+    var since = checkpoint()
+    while not send("ann", "pass\n").contains("turn: bot") { since = checkpoint() }
+    while not write_bytes("ann", noise, 50ms).bytes().contains("played: bot") {
+      expect checkpoint().at - since.at <= 2000
+    }
+
+    // A read returns up to 100 ms after the line has arrived.
+    expect 600 <= checkpoint().at - since.at <= 2000
+  })
+}
+
+test "the computers and their game go with the last person" with scenarios {
+  way = each("leave\n", "quit\n", "hang up")
+  setup = each("bot\nbot\n", "bot\nbot\nstart\n")
+  with_server(() => {
+    seat(["ann"])
+    _ = send("ann", setup)
+    if way == "hang up" { close("ann") } else { _ = send("ann", way) }
+    connect("bob")
+    expect send("bob", "join bob\n") == "joined: bob\ntable: main has bob\n"
+  })
+}
+
+test "a game goes on while a person is left, and goes when they lose their seat" with scenarios {
+  with_server(() => {
+    seat(["ann", "bob"])
+    _ = send("ann", "bot\nbot\nstart\n")
+    close("bob")
+    heard = send_until("ann", "", ["left: ann"])
+    expect heard.contains("left: bob\ntable: main has ann, bot1 (computer), bot2 (computer)\n")
+    expect lines_after(heard, "cards: ").last()?.count(", ") == 2
+    expect heard.ends_with("away: ann has missed 2 turns in a row\nleft: ann\n")
+    expect send("ann", "join ann\n") == "joined: ann\ntable: main has ann\n"
   })
 }

@@ -8,13 +8,22 @@ import ./words
 
 const max_missed_turns = 2  // in a row, after which a player loses their seat
 
+// A computer has to play after half a second and within two. The lobby looks at deadlines once a
+// second, so this leaves some room on both sides.
+const computer_pause = 700ms
+
+const computer_names: List<Name> = ["bot1", "bot2", "bot3", "bot4", "bot5", "bot6"]
+
 // Everyone hears of a join, so an endless run of them would fill a slow reader's outbox. The table
 // keeps the count, since a stranger could use a new connection each time.
 const join_limit = BucketLimit { n: 2, per: 1s, burst: 30 }
 
 pub type Refusal = name_taken | table_full | too_busy | too_few_players | game_running | no_game
 
-data Seat { client: ClientId, name: Name, missed_turns: Size = 0 }
+// A computer's seat has no client.
+data Seat { client: ClientId?, name: Name, missed_turns: Size = 0 }
+
+fn Seat.is_computer(self) -> Bool { @client is none }
 
 // A game that is under way, and the deadline of its current turn.
 data Race { game: Game, turn_ends: MonotonicTime }
@@ -35,8 +44,15 @@ pub type Room {
   race: Race? = none,
 }
   claim @seats.size <= max_players
-  claim @seats.all_distinct(seat => seat.name) and @seats.all_distinct(seat => seat.client)
-  claim every seat in @seats { seat.missed_turns < 2 }
+  claim @seats.all_distinct(seat => seat.name)
+  claim every at, seat in @seats {
+    every earlier in 0..at { seat.is_computer() or @seats[earlier].client != seat.client }
+  }
+  claim every seat in @seats {
+    seat.missed_turns < if seat.is_computer() { 1 } else { 2 }
+  }
+  // Computers never keep a table that has no person.
+  claim @seats.is_empty() or @seats.any(seat => not seat.is_computer())
   // Everyone who is still racing has a seat, and the table only waits for someone who has a shift.
   claim if @race is some(race) { has_seats(@seats, race.game) and race.game.offers_shift() }
 
@@ -48,9 +64,17 @@ pub fn Room.is_empty(self) -> Bool { @seats.is_empty() }
 
 pub fn Room.has_client(self, client: ClientId) -> Bool { @seats.any(seat => seat.client == client) }
 
-// Whether the player whose turn it is, if there is one, has a whole turn from now.
+// Whether the player whose turn it is, if there is one, has a whole turn from now. A computer's
+// lasts 0.7 seconds.
 spec fn Room.has_fresh_turn(self, now: MonotonicTime) -> Bool {
-  if @race is some(race) { race.turn_ends == now + @turn_time }
+  if @race is some(race) {
+    race.turn_ends == now + if @waits_for_computer() { 700ms } else { @turn_time }
+  }
+}
+
+spec fn Room.waits_for_computer(self) -> Bool {
+  @race is some(race)
+    and @seats.any(seat => seat.is_computer() and seat.name == race.game.on_turn())
 }
 
 // Whether a game is under way, and this client sits in the seat whose turn it is.
@@ -94,7 +118,9 @@ spec fn Room.has_forgiven(self, earlier: [Seat], client: ClientId) -> Bool {
 }
 
 fn Room.announce(self, edit mail: Mail, text: Str) {
-  for seat in @seats { mail.tell(seat.client, text) }
+  for seat in @seats {
+    if seat.client is some(client) { mail.tell(client, text) }
+  }
 }
 
 fn Room.seat_of(self, client: ClientId) -> Int {
@@ -102,7 +128,8 @@ fn Room.seat_of(self, client: ClientId) -> Int {
 }
 
 fn Room.roll_call(self) -> Text {
-  "table: {@name} has {@seats.map(seat => seat.name).join(", ")}"
+  names = @seats.map(seat => "{seat.name}{if seat.is_computer() { " (computer)" } else { "" }}")
+  "table: {@name} has {names.join(", ")}"
 }
 
 pub fn Room.join(edit self, edit mail: Mail, client: ClientId, name: Name, now: MonotonicTime)
@@ -128,10 +155,50 @@ pub fn Room.join(edit self, edit mail: Mail, client: ClientId, name: Name, now: 
 
   if @race is not none { fail Refusal.game_running }
   if @seats.size >= max_players { fail Refusal.table_full }
-  if @seats.any(seat => seat.name == name) { fail Refusal.name_taken }
+  if @has_name(name) { fail Refusal.name_taken }
+  @count_join(now)
+  @seats.push(Seat { client, name })
+  @announce_join(edit mail, name)
+}
+
+pub fn Room.add_computer(edit self, edit mail: Mail, now: MonotonicTime) fails Refusal {
+  require not @is_empty()
+  claim never panics
+  spec is_busy = (old @joins_left).remaining(join_limit, now) < 1
+  claim succeeds == (old @race is none and old @seats.size < 6 and not is_busy)
+  claim if succeeds {
+    @seats == old @seats + [Seat { client: none, name: (old self).free_name() }] and @race is none
+  }
+
+  claim if fails Refusal(reason) {
+    identical(self, old self) and match reason {
+      :game_running => @race is not none
+      :table_full => @seats.size == 6
+      :too_busy => is_busy
+      :name_taken | :too_few_players | :no_game => false
+    }
+  }
+
+  if @race is not none { fail Refusal.game_running }
+  if @seats.size >= max_players { fail Refusal.table_full }
+  name = @free_name()
+  @count_join(now)
+  @seats.push(Seat { client: none, name })
+  @announce_join(edit mail, name)
+}
+
+fn Room.has_name(self, name: Name) -> Bool { @seats.any(seat => seat.name == name) }
+
+fn Room.free_name(self) -> Name {
+  computer_names.first_where(name => not @has_name(name)) else panic("a free seat has a free name")
+}
+
+fn Room.count_join(edit self, now: MonotonicTime) fails Refusal {
   if @joins_left.remaining(join_limit, now) < 1 { fail Refusal.too_busy }
   _ = @joins_left.try_take(join_limit, now)
-  @seats.push(Seat { client, name })
+}
+
+fn Room.announce_join(self, edit mail: Mail, name: Name) {
   @announce(edit mail, "joined: {name}\n{@roll_call()}")
   if @seats.size >= min_players { @announce(edit mail, "ready: anyone may type start") }
 }
@@ -140,10 +207,13 @@ pub fn Room.leave(edit self, edit mail: Mail, client: ClientId, now: MonotonicTi
   require @has_client(client)
   claim never panics
   claim terminates
-  claim @seats == (old @seats).filter(seat => seat.client != client)
+  spec is_last_person = (old @seats).all(seat => seat.is_computer() or seat.client == client)
+  claim if is_last_person { @is_empty() and @race is none }
+  claim is_last_person or @seats == (old @seats).filter(seat => seat.client != client)
   claim if (old self).waits_for(client) { @has_fresh_turn(now) }
   spec leaver = (old @seats)[(old self).seat_of(client)].name
-  claim @held_game() == if old @race is some(was) { after_leaving(was.game, leaver) } else { none }
+  claim is_last_person
+    or @held_game() == if old @race is some(was) { after_leaving(was.game, leaver) } else { none }
 
   // Anyone else's leaving neither takes the turn from its player nor changes their deadline.
   claim if old @race is some(was) and @race is some(race) and not (old self).waits_for(client) {
@@ -155,6 +225,7 @@ pub fn Room.leave(edit self, edit mail: Mail, client: ClientId, now: MonotonicTi
   @announce(edit mail, "left: {name}")
   race = @race.take()
   @seats.remove(at)
+  if @seats.all(seat => seat.is_computer()) { return @seats.clear() }
   @announce(edit mail, @roll_call())
   Race { game: before, turn_ends } = race else return
 
@@ -169,26 +240,32 @@ pub fn Room.leave(edit self, edit mail: Mail, client: ClientId, now: MonotonicTi
 
 fn Room.running(self) -> read Game fails Refusal { (@race else fail Refusal.no_game).game }
 
-// This and `prompt` are the only ways to a player's cards, as main.stet claims. Each sends one
-// letter, to the player whose cards it read, and returns nothing.
+// This and `prompt` are the only ways to show a player's cards, as main.stet claims. Each returns
+// nothing, and sends one letter, to the person whose cards it read. For a computer it sends none.
 fn Room.show(self, edit mail: Mail, at: Int, shown: Game, describe: pure fn(View) -> Text) {
-  claim mail.has_gained(old mail, @seats[at].client, describe(shown.view(@seats[at].name)))
+  claim match @seats[at].client {
+    some(owner) => mail.has_gained(old mail, owner, describe(shown.view(@seats[at].name)))
+    none => mail == old mail
+  }
 
-  mail.tell(@seats[at].client, describe(shown.view(@seats[at].name)))
+  client = @seats[at].client else return
+  mail.tell(client, describe(shown.view(@seats[at].name)))
 }
 
 fn Room.prompt(self, edit mail: Mail, shown: Game, time_left: Duration) {
   spec rider = shown.on_turn()
   claim @seats.any(seat => {
-    seat.name == rider
-      and mail.has_gained(
+    seat.name == rider and match seat.client {
+      some(owner) => mail.has_gained(
         old mail,
-        seat.client,
+        owner,
         words.prompt(shown.view(rider), shown.shifts(rider), time_left),
       )
+      none => mail == old mail
+    }
   })
 
-  Seat { client, name, .. } = @seats[@seat_on_turn(shown)]
+  Seat { client: some(client), name, .. } = @seats[@seat_on_turn(shown)] else return
   mail.tell(client, words.prompt(shown.view(name), shown.shifts(name), time_left))
 }
 
@@ -251,10 +328,20 @@ pub fn Room.play(edit self, edit mail: Mail, client: ClientId, shift: Shift, now
   }
 
   at = @seat_of(client)
-  name = @seats[at].name
+  @play_for(edit mail, @seats[at].name, shift, now)
+  @seats[at].missed_turns = 0
+}
+
+// A computer's shift is judged and announced by the same code as a person's.
+fn Room.move_computer(edit self, edit mail: Mail, riding: Game, now: MonotonicTime) {
+  @play_for(edit mail, riding.on_turn(), riding.computer_shift(), now) catch _ {
+    panic("a computer chooses a legal shift")
+  }
+}
+
+fn Room.play_for(edit self, edit mail: Mail, name: Name, shift: Shift, now: MonotonicTime) {
   var after = copy @running()
   after.play(name, shift)
-  @seats[at].missed_turns = 0
   @announce(edit mail, "played: {name}, {words.shift(shift)}, for {words.ratio(after.gear)}")
   if not after.is_racing(name) {
     @announce(edit mail, "finished: {name} takes place {after.finished.size}")
@@ -291,22 +378,32 @@ pub fn Room.is_overdue(self, now: MonotonicTime) -> Bool {
   @race is some(race) and race.turn_ends <= now
 }
 
-// Passes for a player whose time has run out. If they've missed too many turns, it returns them
-// instead, for the caller to unseat.
+// Plays for a computer whose pause is over, or passes for a person whose time has run out. If
+// they've missed too many turns, it returns them instead, for the caller to unseat.
 pub fn Room.expire_turn(edit self, edit mail: Mail, now: MonotonicTime) -> ClientId? {
   claim never panics
   claim terminates
   spec is_late = old @race is some(race) and race.turn_ends <= now
   claim if not is_late { result is none and identical(self, old self) }
 
+  spec is_computer = (old self).waits_for_computer()
   claim if is_late and result is none and old @race is some(was) {
-    @held_game() == after_pass(was.game)
+    @held_game()
+      == if is_computer {
+        after_play(was.game, was.game.computer_shift())
+      } else {
+        after_pass(was.game)
+      }
   }
 
-  // A late turn is always counted, and only against the player whose turn it was.
-  claim if is_late {
+  claim if is_late and is_computer {
+    result is none and @seats == old @seats and @has_fresh_turn(now)
+  }
+
+  // A person's late turn is always counted, and only against them.
+  claim if is_late and not is_computer {
     @seats.size == old @seats.size and every at, seat in old @seats {
-      if not (old self).waits_for(seat.client) {
+      if not (seat.client is some(sitter) and (old self).waits_for(sitter)) {
         @seats[at] == seat
       } else if seat.missed_turns == 0 {
         result is none and @seats[at] == Seat { ..seat, missed_turns: 1 } and @has_fresh_turn(now)
@@ -319,6 +416,11 @@ pub fn Room.expire_turn(edit self, edit mail: Mail, now: MonotonicTime) -> Clien
   race = @race else return none
   if not @is_overdue(now) { return none }
   at = @seat_on_turn(race.game)
+  if @seats[at].is_computer() {
+    @move_computer(edit mail, race.game, now)
+    return none
+  }
+
   Seat { client, name, missed_turns } = @seats[at]
   if missed_turns + 1 >= max_missed_turns {
     @announce(edit mail, "away: {name} has missed {max_missed_turns} turns in a row")
@@ -350,7 +452,8 @@ fn Room.advance(edit self, edit mail: Mail, take next: Game, now: MonotonicTime)
   if not forced.is_empty() { @announce(edit mail, words.forced_passes(forced)) }
   @show_each(edit mail, next, words.turn)
   @prompt(edit mail, next, @turn_time)
-  @race = Race { game: next, turn_ends: now + @turn_time }
+  wait = if @seats[@seat_on_turn(next)].is_computer() { computer_pause } else { @turn_time }
+  @race = Race { game: next, turn_ends: now + wait }
 }
 
 pub fn Room.look(self, edit mail: Mail, client: ClientId, now: MonotonicTime) {

@@ -12,6 +12,8 @@ fn now() -> MonotonicTime { Clock.monotonic() }
 
 fn Room.on_turn(self) -> Seat { @seats[@seat_on_turn(@running())] }
 
+fn Seat.person(self) -> ClientId { @client else panic("a person sits here") }
+
 fn started(edit mail: Mail, players: Int, seed: Int) -> Room {
   var room = Room("main", 60s, now()), greetings = Mail()
   for client in 0..players { room.join(edit greetings, client, everyone[client], now()) }
@@ -38,6 +40,30 @@ test "a table takes 30 joins at once and then two a second, not counting those t
   room.join(edit mail, 0, "ann", now())
   room.join(edit mail, 1, "bob", now())
   expect room.join(edit mail, 2, "cy", now()) fails :too_busy
+}
+
+test "seating a computer counts as a join" {
+  var room = Room("main", 60s, now()), mail = Mail()
+  for _ in 0..14 {
+    room.join(edit mail, 0, "ann", now())
+    room.add_computer(edit mail, now())
+    room.leave(edit mail, 0, now())
+  }
+
+  room.join(edit mail, 0, "ann", now())
+  room.add_computer(edit mail, now())
+  expect room.add_computer(edit mail, now()) fails :too_busy
+  expect room.join(edit mail, 1, "bob", now()) fails :too_busy
+}
+
+test "a computer takes the first name that's free" {
+  var room = Room("main", 60s, now()), mail = Mail()
+  room.join(edit mail, 0, "bot3", now())
+  room.join(edit mail, 1, "bot1", now())
+  for _ in 0..4 { room.add_computer(edit mail, now()) }
+  room.leave(edit mail, 1, now())
+  room.add_computer(edit mail, now())
+  expect room.seats.map(seat => seat.name) == ["bot3", "bot2", "bot4", "bot5", "bot6", "bot1"]
 }
 
 test "the deal shows a player their hand, the road, and their shifts if they lead" {
@@ -179,10 +205,10 @@ test "whatever players do, the turn rests with a seated player who has a shift, 
   var mail = Mail(), rng = random.new(seed)
   var room = started(edit mail, players, seed)
   while room.race is not none {
-    for seat in room.seats { room.look(edit mail, seat.client, now()) }
+    for seat in room.seats { room.look(edit mail, seat.person(), now()) }
     for seat in room.seats {
       own = words.hand(room.running().view(seat.name))
-      lines = mail.for_client(seat.client)
+      lines = mail.for_client(seat.person())
       expect lines.lines().all(line => not line.starts_with("hand:") or line == own)
       expect not lines.contains("shift:") or seat == room.on_turn()
     }
@@ -192,13 +218,13 @@ test "whatever players do, the turn rests with a seated player who has a shift, 
     shifts = room.running().shifts(seat.name)
     expect not shifts.is_empty()
     match rng.below(40) {
-      0 => room.leave(edit mail, room.seats[rng.below(room.seats.size)].client, now())
-      1..=8 => room.pass(edit mail, seat.client, now())
-      else => room.play(edit mail, seat.client, shifts[rng.below(shifts.size)], now())
+      0 => room.leave(edit mail, room.seats[rng.below(room.seats.size)].person(), now())
+      1..=8 => room.pass(edit mail, seat.person(), now())
+      else => room.play(edit mail, seat.person(), shifts[rng.below(shifts.size)], now())
     }
   }
 
   for seat in room.seats {
-    expect mail.for_client(seat.client).count("rank: ") == players
+    expect mail.for_client(seat.person()).count("rank: ") == players
   }
 }
