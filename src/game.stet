@@ -292,6 +292,26 @@ pub fn Game.pass_while_stuck(edit self) -> List<ForcedPass> {
   forced
 }
 
+// Plays every hand as a computer would, until the game is over.
+pub fn Game.play_out(edit self) {
+  claim terminates
+  claim never panics
+  claim @is_over() and @abandoned == old @abandoned and (old @finished).is_prefix_of(@finished)
+  claim every anyone: Name { @times_ranked(anyone) == (old self).times_ranked(anyone) }
+  claim before Game.play(riding, _, shift) {
+    riding.offers_shift() and shift == riding.computer_shift()
+  }
+
+  claim never uses Game.pass except [Game.pass_while_stuck]
+
+  while not @is_over() {
+    decreases @racing.sum(rider => rider.hand.size())
+
+    _ = @pass_while_stuck()
+    @play(@on_turn(), @computer_shift()) catch _ { panic("a computer chooses a legal shift") }
+  }
+}
+
 // Takes a rider out of the race, in any turn, and gives them the worst place that is still free.
 // Returns whether the chain dropped, because theirs was the only pass that was missing. Then the
 // rider who passed last leads.

@@ -109,6 +109,13 @@ test "a computer makes the same choice, whatever the others hold" (one: Teeth, o
   expect game.computer_shift() == :both(26, 18)
 }
 
+test "playing out a game makes the computer's choices, and passes for those with no shift" {
+  var game = with_hands([[10], [18, 26], [16]])
+  game.play_out()
+  expect game.is_over() and game.ranking() == ["bob", "cy", "ann"]
+  expect game.gear == Gear { front: 26, rear: 16 }
+}
+
 test "a view has the player's own cards, and only the number of the others'" {
   var game = with_hands([[22], [12, 24], [26, 28, 30]])
   game.play("ann", :front(22))

@@ -19,9 +19,10 @@ claim never uses Hand.cards except [Game.view, Game.shifts, Game.play]
 // Only these functions can call those, and their claims say who is told.
 claim never uses Game.view except [Room.show, Room.prompt]
 claim never uses Game.shifts except [Room.prompt, Game.pass_while_stuck, Game.computer_shift]
-claim never uses Game.pass_while_stuck except [Room.advance]
-claim never uses Game.computer_shift except [Room.move_computer]
-claim never uses Game.play except [Room.play, Room.move_computer]
+claim never uses Game.pass_while_stuck except [Room.advance, Game.play_out]
+claim never uses Game.computer_shift except [Room.move_computer, Game.play_out]
+claim never uses Game.play except [Room.play, Room.move_computer, Game.play_out]
+claim never uses Game.play_out except [Room.advance]
 
 // A letter is only read to put it in the outbox that it's addressed to.
 claim never uses Mail.letters except [Lobby.deliver]

@@ -34,6 +34,10 @@ spec fn has_seats(seats: [Seat], riding: Game) -> Bool {
   }
 }
 
+fn has_person_racing(seats: [Seat], riding: Game) -> Bool {
+  seats.any(seat => not seat.is_computer() and riding.is_racing(seat.name))
+}
+
 // A move is made on a copy of the game, which `advance` puts back once someone has a choice to
 // make.
 pub type Room {
@@ -55,6 +59,8 @@ pub type Room {
   claim @seats.is_empty() or @seats.any(seat => not seat.is_computer())
   // Everyone who is still racing has a seat, and the table only waits for someone who has a shift.
   claim if @race is some(race) { has_seats(@seats, race.game) and race.game.offers_shift() }
+  // Nobody is kept waiting while only computers race.
+  claim if @race is some(race) { has_person_racing(@seats, race.game) }
 
 pub fn Room.new(name: Name, turn_time: Duration, now: MonotonicTime) -> Room {
   Room { name, turn_time, joins_left: Bucket.full(join_limit, now) }
@@ -83,29 +89,30 @@ spec fn Room.waits_for(self, client: ClientId) -> Bool {
     and @seats.any(seat => seat.client == client and seat.name == race.game.on_turn())
 }
 
-// The game that a table has to hold after a move, which is none if the move ended it. Only claims
-// call this and the next three. They aren't spec functions, because those can't call what edits.
-fn settled(take moved: Game) -> Game? {
-  if moved.is_over() { return none }
+// The game that a table has to hold after a move, which is none if the move ended it or left no
+// person in it. Only claims call this and the next three. They aren't spec functions, because those
+// can't call what edits.
+fn settled(seats: [Seat], take moved: Game) -> Game? {
+  if moved.is_over() or not has_person_racing(seats, moved) { return none }
   _ = moved.pass_while_stuck()
   moved
 }
 
-fn after_play(take before: Game, shift: Shift) -> Game? {
+fn after_play(seats: [Seat], take before: Game, shift: Shift) -> Game? {
   before.play(before.on_turn(), shift) catch _ { return before }
-  settled(before)
+  settled(seats, before)
 }
 
-fn after_pass(take before: Game) -> Game? {
+fn after_pass(seats: [Seat], take before: Game) -> Game? {
   _ = before.pass(before.on_turn()) catch _ { return before }
-  settled(before)
+  settled(seats, before)
 }
 
-fn after_leaving(take before: Game, name: Name) -> Game? {
+fn after_leaving(seats: [Seat], take before: Game, name: Name) -> Game? {
   if not before.is_racing(name) { return before }
   had_turn = before.on_turn() == name
   _ = before.abandon(name)
-  if had_turn or before.is_over() { settled(before) } else { before }
+  if had_turn or before.is_over() { settled(seats, before) } else { before }
 }
 
 spec fn Room.held_game(self) -> Game? { @race?.game }
@@ -213,7 +220,8 @@ pub fn Room.leave(edit self, edit mail: Mail, client: ClientId, now: MonotonicTi
   claim if (old self).waits_for(client) { @has_fresh_turn(now) }
   spec leaver = (old @seats)[(old self).seat_of(client)].name
   claim is_last_person
-    or @held_game() == if old @race is some(was) { after_leaving(was.game, leaver) } else { none }
+    or @held_game()
+      == if old @race is some(was) { after_leaving(@seats, was.game, leaver) } else { none }
 
   // Anyone else's leaving neither takes the turn from its player nor changes their deadline.
   claim if old @race is some(was) and @race is some(race) and not (old self).waits_for(client) {
@@ -230,10 +238,9 @@ pub fn Room.leave(edit self, edit mail: Mail, client: ClientId, now: MonotonicTi
   Race { game: before, turn_ends } = race else return
 
   var after = copy before
-  if after.is_racing(name) and after.abandon(name) {
-    @announce(edit mail, words.dropped_chain(after.route()))
-  }
-
+  has_dropped = after.is_racing(name) and after.abandon(name)
+  if not has_person_racing(@seats, after) { return @advance(edit mail, after, now) }
+  if has_dropped { @announce(edit mail, words.dropped_chain(after.route())) }
   if before.on_turn() == name or after.is_over() { return @advance(edit mail, after, now) }
   @race = Race { game: after, turn_ends }
 }
@@ -283,7 +290,7 @@ pub fn Room.start(edit self, edit mail: Mail, seed: Int, now: MonotonicTime) fai
   }
 
   claim if succeeds {
-    @held_game() == settled(game.deal(@seats.map(seat => seat.name), seed))
+    @held_game() == settled(@seats, game.deal(@seats.map(seat => seat.name), seed))
   }
 
   claim if fails Refusal(reason) {
@@ -313,7 +320,9 @@ pub fn Room.play(edit self, edit mail: Mail, client: ClientId, shift: Shift, now
   claim if fails { identical(self, old self) and mail == old mail }
   claim if fails Refusal(reason) { reason is :no_game and @race is none }
 
-  claim if succeeds and old @race is some(was) { @held_game() == after_play(was.game, shift) }
+  claim if succeeds and old @race is some(was) {
+    @held_game() == after_play(@seats, was.game, shift)
+  }
 
   // Trying a shift tells whether a hand holds its cards, so only a player's own is ever tried.
   claim before Game.play(_, player, tried) {
@@ -344,7 +353,7 @@ fn Room.play_for(edit self, edit mail: Mail, name: Name, shift: Shift, now: Mono
   after.play(name, shift)
   @announce(edit mail, "played: {name}, {words.shift(shift)}, for {words.ratio(after.gear)}")
   if not after.is_racing(name) {
-    @announce(edit mail, "finished: {name} takes place {after.finished.size}")
+    @announce(edit mail, words.finished(name, after.finished.size))
   }
 
   @advance(edit mail, after, now)
@@ -355,7 +364,7 @@ pub fn Room.pass(edit self, edit mail: Mail, client: ClientId, now: MonotonicTim
   claim never panics
   claim terminates
   claim succeeds == (old self).waits_for(client)
-  claim if succeeds and old @race is some(was) { @held_game() == after_pass(was.game) }
+  claim if succeeds and old @race is some(was) { @held_game() == after_pass(@seats, was.game) }
   claim if succeeds { @has_fresh_turn(now) and @has_forgiven(old @seats, client) }
   claim if fails { identical(self, old self) and mail == old mail }
   claim if fails Refusal(reason) { reason is :no_game and @race is none }
@@ -390,9 +399,9 @@ pub fn Room.expire_turn(edit self, edit mail: Mail, now: MonotonicTime) -> Clien
   claim if is_late and result is none and old @race is some(was) {
     @held_game()
       == if is_computer {
-        after_play(was.game, was.game.computer_shift())
+        after_play(@seats, was.game, was.game.computer_shift())
       } else {
-        after_pass(was.game)
+        after_pass(@seats, was.game)
       }
   }
 
@@ -435,13 +444,21 @@ pub fn Room.expire_turn(edit self, edit mail: Mail, now: MonotonicTime) -> Clien
   none
 }
 
-// Ends the game, or else goes on to the next player who has a choice to make.
+// Ends the game, or else goes on to the next player who has a choice to make. If only computers are
+// still racing, they finish at once.
 fn Room.advance(edit self, edit mail: Mail, take next: Game, now: MonotonicTime) {
   proved require has_seats(@seats, next)
-  claim @held_game() == settled(old next)
+  claim @held_game() == settled(@seats, old next)
+  claim before Game.play_out(rest) { rest.is_over() or not has_person_racing(old @seats, rest) }
   claim never panics
 
-  if next.is_over() {
+  if next.is_over() or not has_person_racing(@seats, next) {
+    announced = next.finished.size
+    next.play_out()
+    for at in announced..next.finished.size {
+      @announce(edit mail, words.finished(next.finished[at], at + 1))
+    }
+
     @announce(edit mail, words.ranking(next))
     @race = none
     return

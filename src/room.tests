@@ -14,9 +14,10 @@ fn Room.on_turn(self) -> Seat { @seats[@seat_on_turn(@running())] }
 
 fn Seat.person(self) -> ClientId { @client else panic("a person sits here") }
 
-fn started(edit mail: Mail, players: Int, seed: Int) -> Room {
+fn started(edit mail: Mail, players: Int, seed: Int, computers: Int = 0) -> Room {
   var room = Room("main", 60s, now()), greetings = Mail()
   for client in 0..players { room.join(edit greetings, client, everyone[client], now()) }
+  for _ in 0..computers { room.add_computer(edit greetings, now()) }
   room.start(edit mail, seed, now())
   room
 }
@@ -227,4 +228,79 @@ test "whatever players do, the turn rests with a seated player who has a shift, 
   for seat in room.seats {
     expect mail.for_client(seat.person()).count("rank: ") == players
   }
+}
+
+// Makes one move, in which a person chooses as a computer would.
+fn Room.step(edit self, edit mail: Mail) {
+  if @on_turn().client is some(client) {
+    return @play(edit mail, client, @running().computer_shift(), now())
+  }
+
+  _ = tasks.sleep(1s)
+  expect @expire_turn(edit mail, now()) is none
+}
+
+// A table at which ann's next move makes her the first to finish.
+fn with_ann_about_to_win(players: Int, computers: Int) -> Room {
+  for seed in 0..100 {
+    var mail = Mail(), room = started(edit mail, players, seed, computers)
+    while room.running().finished.is_empty() {
+      before = copy room
+      room.step(edit mail)
+      if mail.for_client(0).contains("finished: ann") { return before }
+    }
+  }
+
+  panic("ann wins some game")
+}
+
+fn kinds_of_lines(text: Str) -> Text { text.lines().map(line => line.cut(':').0).join(" ") }
+
+test "when the only person finishes, the computers finish at once, and all may start again" {
+  var room = with_ann_about_to_win(1, computers: 3), mail = Mail()
+  room.step(edit mail)
+  heard = mail.for_client(0)
+  expect heard.lines()[1] == "finished: ann takes place 1"
+  expect kinds_of_lines(heard) == "played finished finished finished rank rank rank rank over"
+
+  room.start(edit mail, 1, now())
+  expect room.running().ranking().sorted() == ["ann", "bot1", "bot2", "bot3"]
+}
+
+test "the computers finish at once when the last person in the race leaves, in any turn" {
+  var room = with_ann_about_to_win(2, computers: 3), mail = Mail()
+  for _ in 0..each(1..=3) { room.step(edit mail) }
+  left_to_finish = 3 - room.running().finished.size
+  mail = Mail()
+  room.leave(edit mail, 1, now())
+  heard = mail.for_client(0)
+  expect kinds_of_lines(heard)
+    == "left table {"finished ".repeat(left_to_finish)}rank rank rank rank rank over"
+  expect heard.contains("rank: 1 ann\n") and heard.contains("rank: 5 bob (left)\n")
+}
+
+test "computers rank the same whether they finish at once or take their time" (
+  players: Players,
+  seed: Int,
+) {
+  var mail = Mail(), room = started(edit mail, 1, seed, computers: players - 1)
+  var at_once = copy room.running()
+  at_once.play_out()
+  while room.race is not none { room.step(edit mail) }
+  expect mail.for_client(0).ends_with("{words.ranking(at_once)}\n")
+  for at, name in at_once.finished {
+    expect mail.for_client(0).count("finished: {name} takes place {at + 1}\n") == 1
+  }
+}
+
+test "a person's look or leaving doesn't move a computer's deadline, or show its hand" {
+  var mail = Mail(), room = started(edit mail, 2, 1, computers: 2)
+  while not room.on_turn().is_computer() { room.step(edit mail) }
+  _ = tasks.sleep(499ms)
+  mail = Mail()
+  room.look(edit mail, 0, now())
+  room.leave(edit mail, 1, now())
+  expect kinds_of_lines(mail.for_client(0)) == "table road turn cards hand left table"
+  expect mail.for_client(0).contains("{words.hand(room.running().view("ann"))}\n")
+  expect not room.is_overdue(now()) and room.is_overdue(now() + 201ms)
 }

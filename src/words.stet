@@ -68,6 +68,8 @@ pub fn prompt(view: View, shifts: [Shift], time_left: Duration) -> Text {
   "{cards(view)}\n{hand(view)}\n{lines.join("")}{question}"
 }
 
+pub fn finished(name: Str, place: Int) -> Text { "finished: {name} takes place {place}" }
+
 pub fn ranking(ended: Game) -> Text {
   var text = ""
   for at, name in ended.ranking() {
