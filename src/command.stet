@@ -7,6 +7,7 @@ pub type Name = Text where 1 <= it.size <= 16 and it.bytes.all(c => c is 'a'..='
 pub type Command =
   | join(player: Name, table_name: Name)
   | bot
+  | unbot
   | start
   | play(Shift)
   | pass
@@ -30,6 +31,7 @@ pub fn parse(line: [u8]) -> Command fails Mistake {
     ["join", player] => :join(parse_name(player), "main")
     ["join", player, table_name] => :join(parse_name(player), parse_name(table_name))
     ["bot"] => :bot
+    ["unbot"] => :unbot
     ["start"] => :start
     ["front", card] => :play(:front(parse_card(card)))
     ["rear", card] => :play(:rear(parse_card(card)))

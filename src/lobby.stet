@@ -160,6 +160,7 @@ pub fn Lobby.run(edit self, edit tx: Tx, client: ClientId, command: Command) {
       @clients.at_to_edit(client).room = name
     }
     :bot => @room_of(client).add_computer(edit mail, now)
+    :unbot => @room_of(client).remove_computer(edit mail)
     :start => @room_of(client).start(edit mail, seed: Random.below(Int.max_value()), now)
     :play(shift) => @room_of(client).play(edit mail, client, shift, now)
     :pass => @room_of(client).pass(edit mail, client, now)

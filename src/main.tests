@@ -286,6 +286,7 @@ fn typed(wanted: Command, name: Str) -> Text {
   match wanted {
     :join(_, _) => "join {name}\n"
     :bot => "bot\n"
+    :unbot => "unbot\n"
     :start => "start\n"
     :play(shift) => "{words.shift(shift)}\n"
     :pass => "pass\n"
@@ -459,9 +460,9 @@ test "one person and two computers make a game" with scenarios {
     wait(5m)
     expect receive("ann") == ""
 
-    heard = send("ann", "start\nlook\nbot\n")
+    heard = send("ann", "start\nlook\nbot\nunbot\n")
     expect lines_after(heard, "cards: ")[0].count(" 10") == 3
-    expect heard.ends_with("refused: a game is under way at that table\n")
+    expect heard.ends_with("refused: a game is under way at that table\n".repeat(2))
   })
 }
 
@@ -483,7 +484,7 @@ type Milliseconds = Int where 0 <= it < 1000
 test "a computer plays after half a second and within two, whatever is typed meanwhile" (
   delay: Milliseconds,
 ) with scenarios {
-  noise = each("", "look\npass\nfront 20\nbot\nstart\n")
+  noise = each("", "look\npass\nfront 20\nbot\nunbot\nstart\n")
   with_server(() => {
     seat(["ann"])
     _ = send_until("ann", "bot\nbot\nstart\n", ["go: "])
@@ -521,5 +522,60 @@ test "a game goes on while a person is left, and goes when they lose their seat"
     expect lines_after(heard, "cards: ").last()?.count(", ") == 2
     expect heard.ends_with("away: ann has missed 2 turns in a row\nleft: ann\n")
     expect send("ann", "join ann\n") == "joined: ann\ntable: main has ann\n"
+  })
+}
+
+test "a person may have a computer's name, and unbot never unseats them" with scenarios {
+  with_server(() => {
+    connect("ann")
+    expect send("ann", "bot\nunbot\n") == "refused: join a table first\n".repeat(2)
+    _ = send("ann", "join bot1\n")
+    expect send("ann", "unbot\n") == "refused: there is no computer at this table\n"
+    expect send("ann", "bot\n") == "joined: bot2\ntable: main has bot1, bot2 (computer)\n"
+    expect send("ann", "unbot\n") == "left: bot2\ntable: main has bot1\n"
+  })
+}
+
+test "a newcomer to a full table replaces the last computer, unless they're refused"
+    with scenarios {
+  with_server(() => {
+    seat(["ann"])
+    _ = send("ann", "bot\n".repeat(5))
+    five = "table: main has ann, bot1 (computer), bot2 (computer), bot3 (computer), bot4 (computer)"
+    connect("cy")
+    expect send("cy", "join bot5\n") == "refused: someone at that table has that name\n"
+    expect send("ann", "look\n") == "{five}, bot5 (computer)\n"
+
+    arrival = "joined: cy\n{five}, cy\nready: anyone may type start\n"
+    expect send("cy", "join cy\n") == arrival
+    expect receive("ann") == "left: bot5\n{five}\n{arrival}"
+    expect send("cy", "unbot\n").starts_with("left: bot4\n")
+  })
+}
+
+test "people who join at once get every computer's seat, even while more are being seated"
+    with scenarios {
+  with_server(() => {
+    seat(["ann"])
+    _ = send("ann", "bot\n".repeat(3))
+    for i in 0..6 { connect("p{i}") }
+    replies = simulate(only: [], () => tasks.map_index(7, i => {
+      if i == 6 { send("ann", "bot\nunbot\nbot\nbot\n") } else { send("p{i}", "join p{i}\n") }
+    }))
+
+    expect replies[..6].count(reply => reply.starts_with("joined: ")) == 5
+    expect replies[..6].count(reply => reply == "refused: that table is full\n") == 1
+    expect send("ann", "unbot\n") == "refused: there is no computer at this table\n"
+  })
+}
+
+test "seating and unseating computers can't get a player disconnected" with scenarios {
+  cycle = each("unbot\nbot\n", "unbot\nbot\nleave\njoin stranger\n")
+  with_server(() => {
+    seat(["ann", "stranger"])
+    _ = send("stranger", "bot\n".repeat(4) + cycle.repeat(1500))
+    wait(2s)
+    heard = send("ann", "quit\n")
+    expect heard.size <= 24_000 and heard.ends_with("bye: thanks for riding\n")
   })
 }

@@ -18,7 +18,14 @@ const computer_names: List<Name> = ["bot1", "bot2", "bot3", "bot4", "bot5", "bot
 // keeps the count, since a stranger could use a new connection each time.
 const join_limit = BucketLimit { n: 2, per: 1s, burst: 30 }
 
-pub type Refusal = name_taken | table_full | too_busy | too_few_players | game_running | no_game
+pub type Refusal =
+  | name_taken
+  | table_full
+  | too_busy
+  | too_few_players
+  | game_running
+  | no_game
+  | no_computer
 
 // A computer's seat has no client.
 data Seat { client: ClientId?, name: Name, missed_turns: Size = 0 }
@@ -34,6 +41,11 @@ spec fn has_seats(seats: [Seat], riding: Game) -> Bool {
   }
 }
 
+spec fn without_last_computer(seats: [Seat]) -> [Seat] {
+  at = seats.find_last_where(seat => seat.client is none) else return seats
+  seats[..at] + seats[at + 1..]
+}
+
 fn has_person_racing(seats: [Seat], riding: Game) -> Bool {
   seats.any(seat => not seat.is_computer() and riding.is_racing(seat.name))
 }
@@ -44,7 +56,7 @@ pub type Room {
   name: Name,
   turn_time: Duration,
   joins_left: Bucket,
-  seats: List<Seat> = [],
+  seats: List<Seat> = [],  // in the order that they were taken
   race: Race? = none,
 }
   claim @seats.size <= max_players
@@ -145,25 +157,29 @@ pub fn Room.join(edit self, edit mail: Mail, client: ClientId, name: Name, now: 
   claim never panics
   spec is_taken = (old @seats).any(seat => seat.name == name)
   spec is_busy = (old @joins_left).remaining(join_limit, now) < 1
-  claim succeeds == (old @race is none and old @seats.size < 6 and not is_taken and not is_busy)
+  spec has_six_people = old @seats.size == 6 and (old @seats).all(seat => not seat.is_computer())
+  claim succeeds == (old @race is none and not has_six_people and not is_taken and not is_busy)
   claim if succeeds {
-    @seats == old @seats + [Seat { client, name }] and @race is none
+    staying = if old @seats.size == 6 { without_last_computer(old @seats) } else { old @seats }
+    @seats == staying + [Seat { client, name }] and @race is none
   }
 
   claim if fails Refusal(reason) {
     identical(self, old self) and match reason {
       :game_running => @race is not none
-      :table_full => @seats.size == 6
+      :table_full => has_six_people
       :name_taken => is_taken
       :too_busy => is_busy
-      :too_few_players | :no_game => false
+      :too_few_players | :no_game | :no_computer => false
     }
   }
 
   if @race is not none { fail Refusal.game_running }
-  if @seats.size >= max_players { fail Refusal.table_full }
+  is_full = @seats.size >= max_players
+  if is_full and @last_computer() is none { fail Refusal.table_full }
   if @has_name(name) { fail Refusal.name_taken }
   @count_join(now)
+  if is_full { @remove_computer(edit mail) }
   @seats.push(Seat { client, name })
   @announce_join(edit mail, name)
 }
@@ -182,7 +198,7 @@ pub fn Room.add_computer(edit self, edit mail: Mail, now: MonotonicTime) fails R
       :game_running => @race is not none
       :table_full => @seats.size == 6
       :too_busy => is_busy
-      :name_taken | :too_few_players | :no_game => false
+      :name_taken | :too_few_players | :no_game | :no_computer => false
     }
   }
 
@@ -193,6 +209,24 @@ pub fn Room.add_computer(edit self, edit mail: Mail, now: MonotonicTime) fails R
   @seats.push(Seat { client: none, name })
   @announce_join(edit mail, name)
 }
+
+pub fn Room.remove_computer(edit self, edit mail: Mail) fails Refusal {
+  claim never panics
+  claim succeeds == (old @race is none and (old @seats).any(seat => seat.is_computer()))
+  claim if succeeds {
+    @seats == without_last_computer(old @seats) and @race is none
+  }
+
+  claim if fails Refusal(reason) {
+    identical(self, old self) and reason == if @race is none { :no_computer } else { :game_running }
+  }
+
+  if @race is not none { fail Refusal.game_running }
+  gone = @seats.remove(@last_computer() else fail Refusal.no_computer)
+  @announce(edit mail, "left: {gone.name}\n{@roll_call()}")
+}
+
+fn Room.last_computer(self) -> Int? { @seats.find_last_where(seat => seat.is_computer()) }
 
 fn Room.has_name(self, name: Name) -> Bool { @seats.any(seat => seat.name == name) }
 
@@ -503,4 +537,5 @@ pub table Refusal.explain(self) -> Str {
   :too_few_players => "a game needs at least three players"
   :game_running    => "a game is under way at that table"
   :no_game         => "no game is under way"
+  :no_computer     => "there is no computer at this table"
 }

@@ -57,7 +57,7 @@ test "seating a computer counts as a join" {
   expect room.join(edit mail, 1, "bob", now()) fails :too_busy
 }
 
-test "a computer takes the first name that's free" {
+test "a computer takes the first name that's free, and the last to be seated is the first to go" {
   var room = Room("main", 60s, now()), mail = Mail()
   room.join(edit mail, 0, "bot3", now())
   room.join(edit mail, 1, "bot1", now())
@@ -65,6 +65,21 @@ test "a computer takes the first name that's free" {
   room.leave(edit mail, 1, now())
   room.add_computer(edit mail, now())
   expect room.seats.map(seat => seat.name) == ["bot3", "bot2", "bot4", "bot5", "bot6", "bot1"]
+  room.join(edit mail, 1, "ann", now())
+  room.remove_computer(edit mail)
+  expect room.seats.map(seat => seat.name) == ["bot3", "bot2", "bot4", "bot5", "ann"]
+}
+
+test "a join that finds the table too busy unseats no computer" {
+  var room = Room("main", 60s, now()), mail = Mail()
+  for round in 0..5 {
+    if round > 0 { room.leave(edit mail, 0, now()) }
+    room.join(edit mail, 0, "ann", now())
+    for _ in 0..5 { room.add_computer(edit mail, now()) }
+  }
+
+  expect room.join(edit mail, 1, "bob", now()) fails :too_busy
+  expect room.seats.size == 6
 }
 
 test "the deal shows a player their hand, the road, and their shifts if they lead" {
