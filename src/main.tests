@@ -5,6 +5,8 @@ import server/scenarios { checkpoint, close, send_sigterm, wait, write_bytes, wr
 import ./command { Command }
 import ./words
 
+const hint = "hint: type bot to add a computer rider\n"
+
 fn with_server(scenario: fn()) {
   scenarios.run(main, settings: ["--listen", "127.0.0.1:8090"], scenario)
 }
@@ -33,7 +35,7 @@ test "a table hears who comes and goes, and other tables don't" with scenarios {
     seat(["ann"])
     seat(["zoe"], "club")
     connect("bob")
-    expect send("bob", "\r\nJoin Bob\r\n") == "joined: bob\ntable: main has ann, bob\n"
+    expect send("bob", "\r\nJoin Bob\r\n") == "joined: bob\ntable: main has ann, bob\n{hint}"
     expect receive("ann") == "joined: bob\ntable: main has ann, bob\n"
 
     reply = write_bytes("bob", "quit\njoin bob\n", 1s)
@@ -52,7 +54,7 @@ test "a name is used once at a table, until its owner hangs up" with scenarios {
     expect send("other", "join ANN\n") == "refused: someone at that table has that name\n"
     close("ann")
     wait(1s)
-    expect send("other", "join ann\n") == "joined: ann\ntable: main has ann\n"
+    expect send("other", "join ann\n") == "joined: ann\ntable: main has ann\n{hint}"
   })
 }
 
@@ -184,7 +186,7 @@ test "a player can read the help, look at their table, and move to another" with
     connect("cy")
     expect send("cy", "join cy\n").ends_with("ready: anyone may type start\n")
     expect send("cy", "leave\nleave\n") == "left: cy\nrefused: join a table first\n"
-    expect send("cy", "join cy club\n") == "joined: cy\ntable: club has cy\n"
+    expect send("cy", "join cy club\n") == "joined: cy\ntable: club has cy\n{hint}"
   })
 }
 
@@ -508,7 +510,7 @@ test "the computers and their game go with the last person" with scenarios {
     _ = send("ann", setup)
     if way == "hang up" { close("ann") } else { _ = send("ann", way) }
     connect("bob")
-    expect send("bob", "join bob\n") == "joined: bob\ntable: main has bob\n"
+    expect send("bob", "join bob\n") == "joined: bob\ntable: main has bob\n{hint}"
   })
 }
 
@@ -521,7 +523,7 @@ test "a game goes on while a person is left, and goes when they lose their seat"
     expect heard.contains("left: bob\ntable: main has ann, bot1 (computer), bot2 (computer)\n")
     expect lines_after(heard, "cards: ").last()?.count(", ") == 2
     expect heard.ends_with("away: ann has missed 2 turns in a row\nleft: ann\n")
-    expect send("ann", "join ann\n") == "joined: ann\ntable: main has ann\n"
+    expect send("ann", "join ann\n") == "joined: ann\ntable: main has ann\n{hint}"
   })
 }
 
@@ -577,5 +579,16 @@ test "seating and unseating computers can't get a player disconnected" with scen
     wait(2s)
     heard = send("ann", "quit\n")
     expect heard.size <= 24_000 and heard.ends_with("bye: thanks for riding\n")
+  })
+}
+
+test "a newcomer hears of computers, unless they already make up three" with scenarios {
+  with_server(() => {
+    connect("ann")
+    expect send("ann", "join ann\n").ends_with(hint)
+    help = send("ann", "help\nbot\n")
+    expect help.contains("help:   bot ") and help.contains("help:   unbot ")
+    connect("bob")
+    expect send("bob", "join bob\n").ends_with(", bob\nready: anyone may type start\n")
   })
 }

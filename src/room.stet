@@ -182,6 +182,7 @@ pub fn Room.join(edit self, edit mail: Mail, client: ClientId, name: Name, now: 
   if is_full { @remove_computer(edit mail) }
   @seats.push(Seat { client, name })
   @announce_join(edit mail, name)
+  if @seats.size < min_players { mail.tell(client, "hint: type bot to add a computer rider") }
 }
 
 pub fn Room.add_computer(edit self, edit mail: Mail, now: MonotonicTime) fails Refusal {

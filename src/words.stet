@@ -9,6 +9,8 @@ pub const help: Text = """
   help: A wheel may change by {max_jump} teeth at most, and the two must total {min_chain} to {max_chain}.
   help: When everyone passes in a row, the chain drops and the next road begins.
   help:   join NAME [TABLE]   sit at a table, which is main unless you name one
+  help:   bot                 seat a computer rider at your table, between games
+  help:   unbot               unseat the computer that was seated last
   help:   start               deal to the three to six players at your table
   help:   front N, rear N     put a card on that wheel
   help:   both FRONT REAR     put a card on each

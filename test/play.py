@@ -139,6 +139,8 @@ class Referee:
         await self.all_hear(f"joined: {name}", self.roll_call())
         if len(self.seats) >= 3:
             await self.all_hear("ready: anyone may type start")
+        else:
+            await player.hear("hint: type bot to add a computer rider")
 
     async def deal(self):
         random.choice(self.seats).say("start")
