@@ -343,7 +343,8 @@ def with_server(port, options, scenario):
         server.kill()
 
 
-with_server(PORT, [], play_under_load)
-with_server(PORT + 1, ["--turn-seconds", "4"], play_against_the_clock)
-print(dict(seen))
-assert len(seen) == 8, "one of the rarer events never came up"
+if __name__ == "__main__":
+    with_server(PORT, [], play_under_load)
+    with_server(PORT + 1, ["--turn-seconds", "4"], play_against_the_clock)
+    print(dict(seen))
+    assert len(seen) == 8, "one of the rarer events never came up"
