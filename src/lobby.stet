@@ -187,10 +187,18 @@ fn Lobby.expire_turn(edit self, edit tx: Tx, name: Name, now: MonotonicTime) {
 // Ends the turns that have run out, which is also how computers get to play. This isn't left to a
 // player's own task, which may be stuck writing to a client that doesn't read.
 pub fn keep_time() {
-  while tasks.sleep(1s) is :woke {
+  tasks.all(
+    () => expire_turns_every(1s, Room.is_overdue),
+    // A whole second's plays in one batch would make the computers late on a busy server.
+    () => expire_turns_every(100ms, Room.is_computer_due),
+  )
+}
+
+fn expire_turns_every(period: Duration, is_due: pure fn(Room, MonotonicTime) -> Bool) {
+  while tasks.sleep(period) is :woke {
     now = Clock.monotonic()
     overdue =
-      shared_state.read(Shared, state => state.rooms.keys_where((_, each) => each.is_overdue(now)))
+      shared_state.read(Shared, state => state.rooms.keys_where((_, each) => is_due(each, now)))
     for name in overdue {
       tasks.isolated(() => {
         // The clock is read again, so that the time spent on other tables isn't taken from a turn.

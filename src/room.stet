@@ -8,10 +8,7 @@ import ./words
 
 const max_missed_turns = 2  // in a row, after which a player loses their seat
 
-// A computer has to play after half a second and within two. The lobby looks at deadlines once a
-// second, so this leaves some room on both sides.
-const computer_pause = 700ms
-
+const computer_pause = 1s  // It has to play after half a second, and within two.
 const computer_names: List<Name> = ["bot1", "bot2", "bot3", "bot4", "bot5", "bot6"]
 
 // Everyone hears of a join, so an endless run of them would fill a slow reader's outbox. The table
@@ -83,10 +80,10 @@ pub fn Room.is_empty(self) -> Bool { @seats.is_empty() }
 pub fn Room.has_client(self, client: ClientId) -> Bool { @seats.any(seat => seat.client == client) }
 
 // Whether the player whose turn it is, if there is one, has a whole turn from now. A computer's
-// lasts 0.7 seconds.
+// lasts a second.
 spec fn Room.has_fresh_turn(self, now: MonotonicTime) -> Bool {
   if @race is some(race) {
-    race.turn_ends == now + if @waits_for_computer() { 700ms } else { @turn_time }
+    race.turn_ends == now + if @waits_for_computer() { 1s } else { @turn_time }
   }
 }
 
@@ -420,6 +417,12 @@ fn Room.pass_for(edit self, edit mail: Mail, name: Name, why: Str, now: Monotoni
 
 pub fn Room.is_overdue(self, now: MonotonicTime) -> Bool {
   @race is some(race) and race.turn_ends <= now
+}
+
+pub fn Room.is_computer_due(self, now: MonotonicTime) -> Bool {
+  claim result == (@is_overdue(now) and @waits_for_computer())
+
+  @is_overdue(now) and @race is some(race) and @seats[@seat_on_turn(race.game)].is_computer()
 }
 
 // Plays for a computer whose pause is over, or passes for a person whose time has run out. If

@@ -317,5 +317,5 @@ test "a person's look or leaving doesn't move a computer's deadline, or show its
   room.leave(edit mail, 1, now())
   expect kinds_of_lines(mail.for_client(0)) == "table road turn cards hand left table"
   expect mail.for_client(0).contains("{words.hand(room.running().view("ann"))}\n")
-  expect not room.is_overdue(now()) and room.is_overdue(now() + 201ms)
+  expect not room.is_overdue(now()) and room.is_overdue(now() + 501ms)
 }
