@@ -41,6 +41,7 @@ pub fn deal(names: [Name], seed: Int) -> Game {
     result.times_ranked(name) == names.count(each => each == name)
   }
 
+  claim every name in names { result.is_racing(name) }
   claim result.racing.size == names.size and result.passes == 0
   claim every rider in result.racing { rider.hand.size() == 10 }
   claim result.gear == result.roads[0].start()
@@ -91,6 +92,8 @@ spec fn Game.times_ranked(self, name: Name) -> Int {
     + @abandoned.count(each => each == name)
 }
 
+spec fn Game.cards_left(self) -> Int { @racing.sum(rider => rider.hand.size()) }
+
 // Those who have passed since the last shift on this road, from the first to do so.
 spec fn Game.passers(self) -> [Rider] { @racing[@racing.size - @passes..] }
 
@@ -134,6 +137,8 @@ pub fn Game.play(edit self, name: Name, shift: Shift) fails Refusal {
   claim if succeeds {
     @gear == (old @gear).after(shift) and @roads == old @roads and @passes == 0
   }
+
+  claim if succeeds { @cards_left() < (old self).cards_left() }
 
   // The others move up with their hands as they were. The player has paid for the shift, and either
   // goes to the back or, with no cards left, takes the best place that is still free.
@@ -245,6 +250,8 @@ pub fn Game.pass_while_stuck(edit self) -> List<ForcedPass> {
   claim before Game.pass(stuck, _) { not stuck.offers_shift() }
   claim @racing.size == old @racing.size and every rider in @racing { (old @racing).has(rider) }
   claim @finished == old @finished and @abandoned == old @abandoned
+  claim @cards_left() == (old self).cards_left()
+  claim every anyone: Name { @times_ranked(anyone) == (old self).times_ranked(anyone) }
 
   // These are ordinary passes, and nothing but their number depends on anyone's cards.
   claim every viewer: Name {
@@ -264,6 +271,8 @@ pub fn Game.pass_while_stuck(edit self) -> List<ForcedPass> {
   while not @offers_shift() {
     invariant @racing.size == old @racing.size and every each in @racing { (old @racing).has(each) }
     invariant @finished == old @finished and @abandoned == old @abandoned
+    invariant @cards_left() == (old self).cards_left()
+    invariant every anyone: Name { @times_ranked(anyone) == (old self).times_ranked(anyone) }
     invariant 0 <= at < @racing.size and @racing[at] == rider
     invariant 0 <= drops_left <= 12 and @roads[drops_left % 12] == goal
     invariant drops_left > 0 or (@gear == goal.start() and at < @racing.size - @passes)
@@ -305,7 +314,7 @@ pub fn Game.play_out(edit self) {
   claim never uses Game.pass except [Game.pass_while_stuck]
 
   while not @is_over() {
-    decreases @racing.sum(rider => rider.hand.size())
+    decreases @cards_left()
 
     _ = @pass_while_stuck()
     @play(@on_turn(), @computer_shift()) catch _ { panic("a computer chooses a legal shift") }

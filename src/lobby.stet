@@ -28,6 +28,10 @@ pub type Lobby {
   next_client: ClientId = 0,
 }
   claim every client: ClientId { client < @next_client or not @clients.has(client) }
+  // No table outlasts its people, since one that isn't empty has a person.
+  claim every name: Name {
+    if @rooms.get(name) is some(seating) { not seating.is_empty() }
+  }
   // The lobby and each table agree on who sits there.
   claim every client: ClientId {
     every name: Name {

@@ -1,6 +1,8 @@
 // Proves that nothing a Game answers a player depends on the cards in anyone else's hand. Each
 // proof compares two games that look the same to that player. A method that reads
 // cards has to be listed in main.stet, and then needs a proof here. Nothing calls this code.
+//
+// `play_out` only makes the moves that are covered here, so it shows no more than they would.
 part of game
 
 // A game with the other players' cards left out.

@@ -121,6 +121,7 @@ fn after_leaving(seats: [Seat], take before: Game, name: Name) -> Game? {
   if not before.is_racing(name) { return before }
   had_turn = before.on_turn() == name
   _ = before.abandon(name)
+  if not has_person_racing(seats, before) { return none }
   if had_turn or before.is_over() { settled(seats, before) } else { before }
 }
 
@@ -334,6 +335,9 @@ pub fn Room.start(edit self, edit mail: Mail, seed: Int, now: MonotonicTime) fai
   if @seats.size < min_players { fail Refusal.too_few_players }
   for edit seat in @seats { seat.missed_turns = 0 }
   dealt = game.deal(@seats.map(seat => seat.name), seed)
+  prove every seat in @seats { dealt.is_racing(seat.name) }
+  prove @seats.any(seat => not seat.is_computer())
+  prove has_person_racing(@seats, dealt)
   @announce(edit mail, "start: the order of play is {dealt.ranking().join(", ")}")
   @show_each(edit mail, dealt, words.hand)
   @announce(edit mail, words.route(dealt.route()))
@@ -356,8 +360,16 @@ pub fn Room.play(edit self, edit mail: Mail, client: ClientId, shift: Shift, now
     @held_game() == after_play(@seats, was.game, shift)
   }
 
-  // Trying a shift tells whether a hand holds its cards, so only a player's own is ever tried.
-  claim before Game.play(_, player, tried) {
+  // Trying a shift tells whether a hand holds its cards, so only a player's own is ever tried. Any
+  // other play is a computer's own choice, as they finish the game.
+  claim before Game.play(riding, player, tried) {
+    (tried == shift and (old @seats).any(seat => seat.client == client and seat.name == player))
+      or (riding.offers_shift() and tried == riding.computer_shift())
+  }
+
+  claim never uses Game.computer_shift except [Game.play_out]
+  claim never uses Game.play except [Room.play_for]
+  claim before Room.play_for(_, _, player, tried, _) {
     tried == shift and (old @seats).any(seat => seat.client == client and seat.name == player)
   }
 
@@ -375,6 +387,8 @@ pub fn Room.play(edit self, edit mail: Mail, client: ClientId, shift: Shift, now
 
 // A computer's shift is judged and announced by the same code as a person's.
 fn Room.move_computer(edit self, edit mail: Mail, riding: Game, now: MonotonicTime) {
+  proved require riding.offers_shift()
+
   @play_for(edit mail, riding.on_turn(), riding.computer_shift(), now) catch _ {
     panic("a computer chooses a legal shift")
   }
@@ -486,7 +500,7 @@ pub fn Room.expire_turn(edit self, edit mail: Mail, now: MonotonicTime) -> Clien
 // still racing, they finish at once.
 fn Room.advance(edit self, edit mail: Mail, take next: Game, now: MonotonicTime) {
   proved require has_seats(@seats, next)
-  claim @held_game() == settled(@seats, old next)
+  claim @held_game() == settled(@seats, old next) and @has_fresh_turn(now)
   claim before Game.play_out(rest) { rest.is_over() or not has_person_racing(old @seats, rest) }
   claim never panics
 
