@@ -256,8 +256,8 @@ fn Room.step(edit self, edit mail: Mail) {
 }
 
 // A table at which ann's next move makes her the first to finish.
-fn with_ann_about_to_win(players: Int, computers: Int) -> Room {
-  for seed in 0..100 {
+fn with_ann_about_to_win(players: Int, computers: Int, first_seed: Int = 0) -> Room {
+  for seed in first_seed..first_seed + 100 {
     var mail = Mail(), room = started(edit mail, players, seed, computers)
     while room.running().finished.is_empty() {
       before = copy room
@@ -318,4 +318,61 @@ test "a person's look or leaving doesn't move a computer's deadline, or show its
   expect kinds_of_lines(mail.for_client(0)) == "table road turn cards hand left table"
   expect mail.for_client(0).contains("{words.hand(room.running().view("ann"))}\n")
   expect not room.is_overdue(now()) and room.is_overdue(now() + 501ms)
+}
+
+// A table at which ann has finished, and all the computers have just had to pass.
+fn with_bob_last_to_pass() -> Room {
+  for first_seed in 0..1000 by 10 {
+    var room = with_ann_about_to_win(2, computers: 3, first_seed), mail = Mail()
+    room.step(edit mail)
+    while room.race is not none {
+      var without_bob = copy room.running()
+      if without_bob.abandon("bob") { return room }
+      if room.on_turn().is_computer() {
+        room.step(edit mail)
+      } else {
+        room.pass(edit mail, 1, now())
+      }
+    }
+  }
+
+  panic("the computers are all stuck in some game")
+}
+
+test "nobody hears of a chain that drops as the last person leaves the race" {
+  var room = with_bob_last_to_pass(), mail = Mail()
+  room.leave(edit mail, 1, now())
+  expect kinds_of_lines(mail.for_client(0)).starts_with("left table finished ")
+}
+
+type Computers = Int where 1 <= it <= 4
+
+test "whatever two people do among computers, they see only their own hands, and the game ends" (
+  computers: Computers,
+  seed: Int,
+) {
+  var mail = Mail(), rng = random.new(seed)
+  var room = started(edit mail, 2, seed, computers)
+  while room.race is not none {
+    people = room.seats.filter(seat => not seat.is_computer())
+    for seat in people {
+      room.look(edit mail, seat.person(), now())
+      own = words.hand(room.running().view(seat.name))
+      lines = mail.for_client(seat.person())
+      expect lines.lines().all(line => not line.starts_with("hand:") or line == own)
+      expect not lines.contains("shift:") or seat == room.on_turn()
+    }
+
+    mail = Mail()
+    seat = room.on_turn()
+    match rng.below(40) {
+      0 => room.leave(edit mail, people[rng.below(people.size)].person(), now())
+      1..=8 if not seat.is_computer() => room.pass(edit mail, seat.person(), now())
+      else => room.step(edit mail)
+    }
+  }
+
+  for client in room.seats.filter_map(seat => seat.client) {
+    expect mail.for_client(client).count("rank: ") == 2 + computers
+  }
 }
