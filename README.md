@@ -7,8 +7,12 @@ ratio, while the chain hops only to nearby sprockets.
     tmp/main --listen 127.0.0.1:9000
 
 Each player connects with a plain line client, such as `nc 127.0.0.1 9000`, and types `join NAME`.
-Once three are seated, any of them types `start`. A turn lasts 60 seconds, or as long as
-`--turn-seconds N` says. Nothing is saved, and there are no accounts.
+Once three are seated, any of them types `start`. One or two people can make up the number by typing
+`bot`. A turn lasts 60 seconds, or as long as `--turn-seconds N` says. Nothing is saved, and there are
+no accounts.
+
+The game isn't for stakes. Its shuffle uses a fast generator with a 63-bit seed, and a determined cheat
+who could search those seeds would learn every hand.
 
 ## The game
 - There are five sprocket cards of each even size from 10 to 32 teeth. Everyone is dealt ten.
@@ -27,6 +31,8 @@ The largest and smallest sprockets are the hardest to shed, so play them when yo
 | Type | To |
 |-|-|
 | `join NAME`, `join NAME TABLE` | sit at the table `main`, or at another |
+| `bot` | seat a computer rider at your table, between games |
+| `unbot` | unseat the computer that was seated last, between games |
 | `start` | deal a game at your table |
 | `front 22`, `rear 18`, `both 22 18` | shift |
 | `pass` | play nothing this turn |
@@ -43,6 +49,17 @@ Each line from the server begins with a word and a colon. A turn looks like this
     shift: rear 18     20/18 (1.111)
     shift: both 26 18  26/18 (1.444)
     go: type one of those shifts, or pass, within 60s
+
+## Computer riders
+- A computer takes the first free name of `bot1`, `bot2` and so on, and `table:` lines put `(computer)`
+  after it. It counts toward the three that a game needs, and stays for the next game.
+- Between games, a person who joins a full table replaces the computer that was seated last. When the
+  last person goes, the computers and any game go too.
+- A computer never passes if it has a shift, and plays about a second after its turn begins.
+- It sheds its hard cards first. A shift scores the sum of its cards' distances from 21 teeth, so
+  `both 26 18` scores 8. It plays the highest score, and of equals the highest gear downhill, or the
+  lowest uphill.
+- Once no person is still racing, the computers finish at once, and you're told only their places.
 
 ## What's proved
 Each of these holds for every input.
@@ -63,31 +80,47 @@ Each of these holds for every input.
 
 **A table** (src/room.stet and lobby.stet)
 - After a deal, a play, a pass, a late turn or a leaving, the table holds the game that results from
-  making that move once, and then passing for those who have no shift.
+  making that move once, and then passing for those who have no shift. If the move leaves no person in
+  the race, it holds none.
 - The lobby and each table agree on who sits there.
 - Everyone who is still racing has a seat. A running game always has a deadline, and is waiting for a
   player who has a shift.
-- A deal, a play or a pass gives the next player a whole turn, and so does leaving in your own turn.
-  A refused move doesn't shift the deadline, and nor does anyone else's leaving.
-- When the table is told that the deadline has come, it counts that against that player alone. The
+- A deal, a play or a pass gives the next player a whole turn, which for a computer is one second, and
+  so does leaving in your own turn. A refused move doesn't shift the deadline, and nor does anyone
+  else's leaving.
+- When the table is told that a person's deadline has come, it counts that against them alone. The
   first time it starts a new turn, and the second time it names them to be unseated. A play or a
   pass clears that player's missed turn, and a deal clears everyone's.
-- Joining, starting, playing and passing are refused exactly when they have to be, for a true reason.
+- Joining, `bot`, `unbot`, starting, playing and passing are refused exactly when they have to be, for
+  a true reason.
 - Nothing that a table is asked makes it panic, given that the client sits there, or for a join,
   doesn't yet. That condition is checked on every call.
+
+**Computers** (src/computer.stet, game.stet, privacy.stet, room.stet and lobby.stet)
+- A computer chooses a shift that a person could play with its hand, and no other is better by the rule
+  above. The choice depends only on that hand, the gear and the slope.
+- When the table is told that a computer's second is up, the computer plays that shift, and the next
+  player gets a whole turn. It never misses a turn.
+- A table never waits on a game with only computers in it. Playing one out always ends, plays only the
+  computers' own choices, and ranks everyone once.
+- Between games, a join is refused as full only if six people sit there. At a full table it replaces the
+  last computer, which is also the one that `unbot` unseats. A refused join unseats nobody.
+- Every table in the lobby has a person. The last one's leaving empties it and ends its game.
 
 **Hidden hands** (src/privacy.stet, and the claims in main.stet, room.stet and lobby.stet)
 - Your view of a game has your own cards. Nothing that a game answers you, refusals included, depends
   on which cards the others hold, except the cards that they play and when they have no shift.
+  Since a computer's rule is known, its play also tells you that it had no better one, and the order in
+  which computers finish at once depends on their cards.
 - Only three of a game's methods can read the cards that were dealt. Only two functions can word a
-  line from a hand or from its shifts, and each addresses that line to the hand's owner alone. A table
-  tries a shift only on the hand of the player who asked for it.
+  line from a hand or from its shifts, and each addresses that line to the hand's owner alone, or for
+  a computer, to nobody. A table tries a person's shift only on their own hand.
 - Only delivery can read an addressed line. It gives a client's outbox their own lines, in order, and
   nobody else's, until a `quit` or an overflow closes it. Taking an outbox gives all of it, once.
 - The seed that the lobby gives each deal is drawn at random, from over 2^62.
 
 These proofs say nothing of timing, of code that shows the seed or compares a hand with a guess, or of
-how hard the seed is to work out from the cards (see NOTES.md).
+how hard the seed is to work out from the cards.
 
 ## What's only tested
 - Reading commands, knowing whose they are, and wording the lines.
@@ -96,9 +129,12 @@ how hard the seed is to work out from the cards (see NOTES.md).
 - That the deal shares out the right deck, and that a game ends if players shift when they can.
 - That the lobby passes each command to its table, tells it when a deadline has come, and unseats whom
   it names.
+- That a computer plays within two seconds by a real clock, that it takes the first free name, and that
+  its rule never leaves a tie. The last is tried for every gear and pair of shifts.
 - That others can't flood a player with news, and the limits on joins and passes that see to it.
 - Hang-ups, idle clients, clients that don't read, and players who act at the same time.
 
 test/play.py plays 100 games at once against the built server, with players who leave, quit or hang
 up, and then eight in which one runs out of time. Its referee keeps its own game, and checks every
-line that each player is sent.
+line that each player is sent. test/computers.py has it check 40 games against computers, and times
+each of their plays.
