@@ -1,7 +1,9 @@
 # Notes
 
 ## Open questions about the spec
-None.
+- The ticket for `say` sets no limit on talk, but without one anyone could flood their table, against
+  rule 8. So a flood is slowed, as under "Talk" below, and none of it is refused. That also holds up
+  whatever the flooder typed after it, even a move. Would you rather have the excess refused?
 
 ## Rules that must always hold
 These hold at every table, with computers or without.
@@ -18,7 +20,11 @@ These hold at every table, with computers or without.
 9. A computer can't cheat. It plays only shifts that I could play with its hand, and its choice depends
    on nothing but that hand, the gear and the slope. Its hand is as hidden from me as a person's.
 10. Computers never hold up a game, never keep a person from a seat between games, and never keep a
-    table that has no person.
+    table that has no person. A table may still refuse a newcomer as too busy, even when it was `bot`
+    that used up its joins.
+11. Whatever someone says reaches me only if I sit at their table, and only as one `said:` line under
+    their own name.
+12. Talking changes no hand, gear, turn or deadline.
 
 ## Other rules that a player would notice
 - A dropped chain is what ends a road: everyone who is still racing has passed in a row. It's never a
@@ -71,3 +77,16 @@ These hold at every table, with computers or without.
 - Once no person is still racing, the computers finish at once, by the same choices. The table is told
   only their `finished:` lines, and then the ranking. So if the last person in the race leaves, and that
   drops the chain, the drop isn't announced.
+
+### Talk
+- Anyone seated may type `say TEXT`, at any time. Every person who sits at that table then, the speaker
+  included, reads `said: NAME, TEXT`. Talk isn't kept for newcomers, and computers don't answer.
+- The text keeps its case and inner spaces, and loses the spaces, tabs and carriage returns at its ends.
+  It's never taken as a command.
+- It's refused if it's empty, or else if it isn't UTF-8 or has a control character (U+0000 to U+001F, or
+  U+007F to U+009F), or else if the speaker has no seat. Only the speaker is told. An inner tab is a
+  control character, and so is a form feed at either end. Every other character is passed on as it is.
+- Talking isn't a move, so it doesn't make up for a missed turn.
+- Each person may talk at 500 bytes a second, whatever the others do. A line counts as its text and 25
+  bytes more. For faster talk, such as a paste, a table shares 8 KB, which refills at 500 bytes a second.
+  When that's used up, the speaker's next line waits, for under 0.6 seconds. They still get their news.
