@@ -4,6 +4,13 @@ import ./gear { Shift, Teeth }
 // Others see a name, so it can't hold anything that would pass for a message or upset a terminal.
 pub type Name = Text where 1 <= it.size <= 16 and it.bytes.all(c => c is 'a'..='z' | '0'..='9')
 
+// What a player says. With a control character, it could do either of those things.
+pub type Remark = Text where not it.is_empty() and not it.chars.any(c => is_control(c))
+
+fn is_control(c: Char) -> Bool { Int(c) is 0..=0x1f | 0x7f..=0x9f }
+
+const padding = ascii_set(" \t\r")
+
 pub type Command =
   | join(player: Name, table_name: Name)
   | bot
@@ -12,11 +19,12 @@ pub type Command =
   | play(Shift)
   | pass
   | look
+  | say(Remark)
   | leave
   | help
   | quit
 
-pub type Mistake = unknown_command | bad_name | bad_card
+pub type Mistake = unknown_command | bad_name | bad_card | nothing_to_say | not_plain_text
 
 fn parse_name(word: Str) -> Name { Name.of(word) else fail Mistake.bad_name }
 
@@ -24,7 +32,13 @@ fn parse_card(word: Str) -> Teeth {
   Teeth.of(word.to_int() else fail Mistake.bad_card) else fail Mistake.bad_card
 }
 
-// Case and extra spaces don't matter.
+fn parse_remark(typed: [u8]) -> Remark {
+  text = typed.trim_chars(padding).utf8() else fail Mistake.not_plain_text
+  if text.is_empty() { fail Mistake.nothing_to_say }
+  Remark.of(text) else fail Mistake.not_plain_text
+}
+
+// Case and extra spaces don't matter, except within a remark.
 pub fn parse(line: [u8]) -> Command fails Mistake {
   text = line.utf8_lossy().lower_ascii()
   match text.words().list() {
@@ -38,6 +52,7 @@ pub fn parse(line: [u8]) -> Command fails Mistake {
     ["both", front, rear] => :play(:both(parse_card(front), parse_card(rear)))
     ["pass"] => :pass
     ["look"] => :look
+    ["say", ..] => :say(parse_remark(line.trim_start()["say".size..]))
     ["leave"] => :leave
     ["help"] => :help
     ["quit"] => :quit
@@ -49,4 +64,6 @@ pub table Mistake.explain(self) -> Str {
   :unknown_command => "that isn't a command. Type help"
   :bad_name        => "a name is 1 to 16 letters (a to z) or digits"
   :bad_card        => "a card is an even number of teeth, from 10 to 32"
+  :nothing_to_say  => "there is nothing to say"
+  :not_plain_text  => "say it in plain text"
 }

@@ -16,3 +16,33 @@ test "only a sprocket's size is a card" {
   word = each("8", "13", "34", "0", "-12", "12.0", "twelve", "99999999999999999999")
   expect parse("rear {word}") fails :bad_card
 }
+
+expect parse("say pass") == :say("pass")
+expect parse(" \tSaY\t Allez,  René \t\r") == :say("Allez,  René")
+expect parse("say say") == :say("say")
+expect parse("say \u{a0}🚲\u{fffd}") == :say("\u{a0}🚲\u{fffd}")
+expect parse("say") fails :nothing_to_say
+expect parse("say \t\r ") fails :nothing_to_say
+expect parse("sayhello") fails :unknown_command
+expect parse(concat(["say", [0xff]])) fails :unknown_command
+
+test "of the first 256 characters, only the control characters can't be said" {
+  code = each(0..256)
+  text = "a{Char(u8(code))}b"
+  if code < 32 or 127 <= code < 160 {
+    expect parse("say {text}") fails :not_plain_text
+  } else {
+    expect parse("say {text}") is :say(remark) and remark == text
+  }
+}
+
+test "a remark loses no other control character from its ends" {
+  line = each("say \u{c}", "say\u{c}hi", "say hi\u{c}", "say hi\u{b}", "say hi\u{85}", "say \u{0}")
+  expect parse(line) fails :not_plain_text
+}
+
+test "a remark has to be UTF-8" {
+  // These are a byte that's never used, half a character, an overlong line feed and a surrogate.
+  bytes: List<u8> = each([0xff], [0xc3], [0xc0, 0x8a], [0xed, 0xa0, 0x80])
+  expect parse(concat(["say hi", bytes])) fails :not_plain_text
+}

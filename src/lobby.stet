@@ -169,6 +169,7 @@ pub fn Lobby.run(edit self, edit tx: Tx, client: ClientId, command: Command) {
     :play(shift) => @room_of(client).play(edit mail, client, shift, now)
     :pass => @room_of(client).pass(edit mail, client, now)
     :look => @room_of(client).look(edit mail, client, now)
+    :say(remark) => @room_of(client).say(edit mail, client, remark)
     :leave => {
       if not @is_seated(client) { fail Refusal.not_seated }
       @unseat(edit mail, client)

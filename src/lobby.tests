@@ -61,13 +61,14 @@ test "whatever clients do, their seats agree, news stays at its table, and silen
     at = rng.below(clients.size)
     client = clients[at]
     table_before = copy state.clients.at(client).room
-    roll = rng.below(20)
+    roll = rng.below(22)
     command: Command = match roll {
       0 => :leave
       1..=2 => :start
       3 => :look
       4..=8 => :pass
       9..=12 => :play(:front(10 + 2 * rng.below(12)))
+      13..=14 => :say("hello")
       else => :join("p{rng.below(8)}", table_names[rng.below(2)])
     }
 

@@ -293,6 +293,7 @@ fn typed(wanted: Command, name: Str) -> Text {
     :play(shift) => "{words.shift(shift)}\n"
     :pass => "pass\n"
     :look => "look\n"
+    :say(remark) => "say {remark.first_bytes(252)}\n"
     :leave => "leave\n"
     :help => "help\n"
     :quit => "quit\n"
@@ -486,7 +487,7 @@ type Milliseconds = Int where 0 <= it < 1000
 test "a computer plays after half a second and within two, whatever is typed meanwhile" (
   delay: Milliseconds,
 ) with scenarios {
-  noise = each("", "look\npass\nfront 20\nbot\nunbot\nstart\n")
+  noise = each("", "look\npass\nfront 20\nbot\nunbot\nstart\nsay hurry\n")
   with_server(() => {
     seat(["ann"])
     _ = send_until("ann", "bot\nbot\nstart\n", ["go: "])
@@ -590,5 +591,142 @@ test "a newcomer hears of computers, unless they already make up three" with sce
     expect help.contains("help:   bot ") and help.contains("help:   unbot ")
     connect("bob")
     expect send("bob", "join bob\n").ends_with(", bob\nready: anyone may type start\n")
+  })
+}
+
+test "talk reaches those who sit at the table, and nobody elsewhere or later" with scenarios {
+  with_server(() => {
+    seat(["ann", "bob"])
+    seat(["cy"], "hill")
+    connect("di")
+    expect send("ann", "say Wait, Di is coming!\n") == "said: ann, Wait, Di is coming!\n"
+    expect receive("bob") == "said: ann, Wait, Di is coming!\n"
+    expect receive("cy") == ""
+    expect send("di", "join di\n")
+      == "joined: di\ntable: main has ann, bob, di\nready: anyone may type start\n"
+  })
+}
+
+test "a remark keeps its case and inner spaces, and may fill a line" with scenarios {
+  ending = each("\n", "\r\n")
+  with_server(() => {
+    seat(["ann", "bob"])
+    expect send("bob", "SAY   Allez,  René  {ending}") == "said: bob, Allez,  René\n"
+    expect receive("ann") == "said: bob, Allez,  René\n"
+
+    longest = "x".repeat(252)
+    expect send("ann", "say {longest}{ending}") == "said: ann, {longest}\n"
+    expect receive("bob") == "said: ann, {longest}\n"
+    expect send("ann", "say {longest}x{ending}") == "bye: that line was too long\n"
+    expect receive("bob") == "left: ann\ntable: main has bob\n"
+  })
+}
+
+test "talk without a seat is refused for its text first" with scenarios {
+  with_server(() => {
+    connect("ann")
+    expect send("ann", "say hello\n") == "refused: join a table first\n"
+    expect send("ann", "say\n") == "refused: there is nothing to say\n"
+    expect send("ann", "say \u{1b}\n") == "refused: say it in plain text\n"
+    expect send("ann", "sayhello\n") == "refused: that isn't a command. Type help\n"
+    expect send("ann", "help\n")
+      .contains("help:   say TEXT            talk to your table, in a line of 256 bytes at most\n")
+  })
+}
+
+test "only the speaker hears of talk that isn't plain text" with scenarios {
+  with_server(() => {
+    seat(["ann", "bob"])
+    for text in [concat(["hi\rrank: 1 ann"]), concat(["\u{1b}[2J"]), concat(["hi", [0xff]])] {
+      expect write_bytes("ann", concat(["say ", text, "\n"]), 1s).bytes()
+        == "refused: say it in plain text\n"
+    }
+
+    expect receive("bob") == ""
+  })
+}
+
+test "a remark is never taken as a command, in or out of turn" with scenarios {
+  with_server(() => {
+    (leader, _) = start_trio()
+    other = if leader == "bob" { "ann" } else { "bob" }
+    before = send(leader, "look\n")
+    expect send(leader, "say pass\n") == "said: {leader}, pass\n"
+    expect receive(other) == "said: {leader}, pass\n"
+    expect send(other, "say quit\n") == "said: {other}, quit\n"
+    expect receive(leader) == "said: {other}, quit\n"
+
+    // All but the time left is the same.
+    after = send(leader, "look\n")
+    expect after.contains("go: ") and after.cut_text("go: ").0 == before.cut_text("go: ").0
+    expect send(other, "look\n").contains("hand: ")
+  })
+}
+
+test "people who talk at once are heard in one order, each under their own name" with scenarios {
+  with_server(() => {
+    seat(trio)
+    heard = simulate(only: [], () => tasks.map(trio, name => {
+      send(name, "say {name} first\nsay {name} again\n")
+    }))
+
+    expect heard.all(text => text == heard[0] and text.lines().size == 6)
+    for name in trio {
+      expect lines_after(heard[0], "said: {name}, ") == ["{name} first", "{name} again"]
+    }
+  })
+}
+
+test "talking neither restarts a turn's timer nor makes up for a missed turn" with scenarios {
+  scenarios.run(main, settings: ["--listen", "127.0.0.1:8090", "--turn-seconds", "3"], () => {
+    seat(["ann"])
+    var heard = send_until("ann", "bot\nbot\nstart\n", ["go: "])
+    for ending in [
+      "passed: ann, who ran out of time\n",
+      "away: ann has missed 2 turns in a row\n",
+    ] {
+      if not heard.contains("go: ") { heard = send_until("ann", "", ["go: "]) }
+      since = checkpoint()
+      wait(2s)
+      expect send("ann", "say thinking\n") == "said: ann, thinking\n"
+      heard = send_until("ann", "", [ending])
+      expect heard.starts_with(ending) and 3000 <= checkpoint().at - since.at <= 4000
+    }
+
+    expect send("ann", "say sorry\n") == "refused: join a table first\n"
+  })
+}
+
+// Plays games in which bob only passes, until he passes to a computer after ann's hand is empty.
+// Returns the time of that pass, in milliseconds.
+fn let_ann_finish_before_a_computer() -> Int {
+  var line: Text = "start\n", story: Text = ""
+  loop {
+    heard = write_bytes("ann", line, 50ms).bytes().utf8_lossy()
+    story.add(heard)
+    line = if heard.contains("go: ") { "{first_shift(heard)}\n" } else { "" }
+    if heard.contains("over: ") {
+      line = "start\n"
+      story.clear()
+    }
+
+    var asked = write_bytes("bob", "", 50ms).bytes().utf8_lossy()
+    while asked.contains("go: ") {
+      passed_at = checkpoint().at
+      asked = send("bob", "pass\n")
+      if story.contains("finished: ann") and asked.contains("turn: bot") { return passed_at }
+    }
+  }
+}
+
+test "someone who has finished may talk, and it doesn't hurry a computer" with scenarios {
+  with_server(() => {
+    seat(["ann", "bob"])
+    _ = send("ann", "bot\nbot\n")
+    turn_began = let_ann_finish_before_a_computer()
+    expect send("ann", "say good luck\n").ends_with("\nsaid: ann, good luck\n")
+    expect receive("bob") == "said: ann, good luck\n"
+    expect send_until("bob", "", ["played: "]).starts_with("played: bot")
+    expect 600 <= checkpoint().at - turn_began <= 2000
   })
 }

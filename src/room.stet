@@ -1,6 +1,6 @@
 // One table of players. What it has to say goes into the caller's Mail.
 import rate_limit { Bucket, BucketLimit }
-import ./command { Name }
+import ./command { Name, Remark }
 import ./game { Game, View, max_players, min_players }
 import ./gear { Shift }
 import ./letters { ClientId, Mail }
@@ -542,6 +542,13 @@ pub fn Room.look(self, edit mail: Mail, client: ClientId, now: MonotonicTime) {
 
   @show(edit mail, at, shown, words.cards)
   if shown.is_racing(name) { @show(edit mail, at, shown, words.hand) }
+}
+
+pub fn Room.say(self, edit mail: Mail, client: ClientId, remark: Remark) {
+  require @has_client(client)
+  claim never panics
+
+  @announce(edit mail, "said: {@seats[@seat_of(client)].name}, {remark}")
 }
 
 fn Room.seat_on_turn(self, riding: Game) -> Int {

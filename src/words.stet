@@ -16,6 +16,7 @@ pub const help: Text = """
   help:   both FRONT REAR     put a card on each
   help:   pass                play nothing this turn
   help:   look                show the road, the gear, your hand and your shifts
+  help:   say TEXT            talk to your table, in a line of 256 bytes at most
   help:   leave, quit         leave the table, or the server
   """
 
