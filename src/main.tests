@@ -6,6 +6,7 @@ import ./command { Command }
 import ./words
 
 const hint = "hint: type bot to add a computer rider\n"
+const longest_remark: Text = "x".repeat(252)
 
 fn with_server(scenario: fn()) {
   scenarios.run(main, settings: ["--listen", "127.0.0.1:8090"], scenario)
@@ -614,10 +615,9 @@ test "a remark keeps its case and inner spaces, and may fill a line" with scenar
     expect send("bob", "SAY   Allez,  René  {ending}") == "said: bob, Allez,  René\n"
     expect receive("ann") == "said: bob, Allez,  René\n"
 
-    longest = "x".repeat(252)
-    expect send("ann", "say {longest}{ending}") == "said: ann, {longest}\n"
-    expect receive("bob") == "said: ann, {longest}\n"
-    expect send("ann", "say {longest}x{ending}") == "bye: that line was too long\n"
+    expect send("ann", "say {longest_remark}{ending}") == "said: ann, {longest_remark}\n"
+    expect receive("bob") == "said: ann, {longest_remark}\n"
+    expect send("ann", "say {longest_remark}x{ending}") == "bye: that line was too long\n"
     expect receive("bob") == "left: ann\ntable: main has bob\n"
   })
 }
@@ -728,5 +728,68 @@ test "someone who has finished may talk, and it doesn't hurry a computer" with s
     expect receive("bob") == "said: ann, good luck\n"
     expect send_until("bob", "", ["played: "]).starts_with("played: bot")
     expect 600 <= checkpoint().at - turn_began <= 2000
+  })
+}
+
+test "a flood of talk can't get a player disconnected, or keep them from talking and playing"
+    with scenarios {
+  remark = each("x", longest_remark)
+  with_server(() => {
+    (leader, prompt) = start_trio()
+    others = trio.filter(name => name != leader)
+    _ = tasks.map(others, name => send(name, "say {remark}\n".repeat(60_000 / (remark.size + 5))))
+    wait(20s)
+    expect not receive(leader).contains("bye: ")
+    heard = write_bytes(leader, "say {longest_remark}\n{first_shift(prompt)}\n", 10ms).bytes()
+    expect heard.contains("said: {leader}, {longest_remark}\n")
+    expect heard.contains("played: {leader}, ")
+  })
+}
+
+test "a client that talks too fast is slowed down, and loses none of its lines" with scenarios {
+  with_server(() => {
+    seat(["ann", "bob"])
+    remarks = List.filled_by(100, i => "{i}".pad_start(225, 'x'))
+    since = checkpoint()
+    heard = tasks.map(["ann", "bob"], name => {
+      lines = if name == "ann" { remarks.map(remark => "say {remark}\n").join("") } else { "" }
+      send_until(name, lines, ["x99\n"])
+    })
+
+    for text in heard { expect lines_after(text, "said: ann, ") == remarks }
+    expect 49_000 <= checkpoint().at - since.at <= 50_000  // Each line counts as 250 bytes.
+  })
+}
+
+test "a client whose talk is being slowed still gets its news at once" with scenarios {
+  with_server(() => {
+    seat(["ann", "bob"])
+    _ = send("ann", "say {longest_remark}\n".repeat(100))
+    for _ in 0..10 {
+      _ = write_bytes("bob", "say slow down\n", 10ms)
+      expect write_bytes("ann", "", 10ms).bytes().contains("said: bob, slow down\n")
+    }
+  })
+}
+
+test "a shutdown doesn't wait for a backlog of talk" with scenarios {
+  with_server(() => {
+    seat(["ann"])
+    _ = send("ann", "say {longest_remark}\n".repeat(100))
+    since = checkpoint()
+    send_sigterm()
+    expect since.exit_codes() == [0]
+    expect checkpoint().at - since.at < 1000
+    expect receive("ann").ends_with("bye: the server is shutting down\n")
+  })
+}
+
+test "hanging up with a backlog of talk frees the seat" with scenarios {
+  with_server(() => {
+    seat(["ann", "bob"])
+    _ = send("ann", "say {longest_remark}\n".repeat(100))
+    close("ann")
+    wait(2s)
+    expect receive("bob").ends_with("left: ann\ntable: main has bob\n")
   })
 }

@@ -5,7 +5,7 @@ import rate_limit { Bucket, BucketLimit }
 import shared_state
 import tasks
 import server/listener
-import ./command { Command }
+import ./command { Command, Remark }
 import ./game
 import ./letters { ClientId }
 import ./lobby { Shared }
@@ -15,6 +15,8 @@ import ./words
 const max_line_size = 256
 const max_time_unseated = 10m
 const pass_limit = BucketLimit { n: 5, per: 1s, burst: 50 }
+const talk_time_per_byte = 2ms  // Nobody types that fast.
+const said_line_overhead = 25   // the most bytes that a `said:` line adds to a remark
 const welcome = "welcome: this is One Gear Higher. Type join NAME, or help"
 
 pub const options: listener.Options = listener.Options {
@@ -45,6 +47,7 @@ pub fn handle_connection(edit connection: listener.Connection) {
   connection.idle_timeout = forever
   var deadline: MonotonicTime? = none  // for the next line
   var passes_left = Bucket.full(pass_limit, Clock.monotonic())
+  var ready_at = Clock.monotonic()  // No line is read before this.
   loop {
     outbox = shared_state.change(Shared, (state, _) => state.take_outbox(session.client))
     connection.send(outbox.text)
@@ -53,13 +56,33 @@ pub fn handle_connection(edit connection: listener.Connection) {
     // A player at a table may wait for the others for as long as it takes.
     is_seated = shared_state.read(Shared, state => state.is_seated(session.client))
     deadline = if is_seated { none } else { deadline else (Clock.monotonic() + max_time_unseated) }
+    if Clock.monotonic() < ready_at {
+      wait_for_news(edit connection, session.client, ready_at)
+      continue
+    }
+
     line = read_line_or_news(edit connection, session.client, deadline) else continue
     deadline = none
     if line.trim().is_empty() { continue }
-    if run_line(session.client, line) is some(:pass) {
-      pace_passes(edit connection, edit passes_left)
+    done = run_line(session.client, line)
+    if done is some(:pass) { pace_passes(edit connection, edit passes_left) }
+    ready_at = match done {
+      some(:say(remark)) => pace_talk(remark, ready_at)
+      else => Clock.monotonic()
     }
   }
+}
+
+// Returns at the given time, or sooner if there's something to send.
+fn wait_for_news(edit connection: listener.Connection, client: ClientId, until: MonotonicTime) {
+  connection.flush()
+  connection.mark_idle()
+  if listener.is_draining() { fail listener.EndReason.draining }  // A backlog could take minutes.
+  _ = connection.wait_for(
+    lobby.output_signal(client),
+    until - Clock.monotonic(),
+    () => shared_state.read(Shared, state => state.has_output(client)),
+  )
 }
 
 // Returns none if there's something to send before a whole line has arrived.
@@ -87,6 +110,14 @@ fn pace_passes(edit connection: listener.Connection, edit passes_left: Bucket) {
     connection.flush()
     if tasks.sleep(delay) is not :woke { return }
   }
+}
+
+// Everyone at a table hears a remark, so at full speed talk would fill their outboxes. This returns
+// when the speaker's next line may be read. A remark's time counts from the line before it, so one
+// that was typed by hand has already had its time.
+fn pace_talk(remark: Remark, previous_line: MonotonicTime) -> MonotonicTime {
+  size = remark.size + said_line_overhead
+  max(previous_line + talk_time_per_byte * size, Clock.monotonic())
 }
 
 // Returns the command, unless it was refused. A mistake doesn't close the connection, since a typo
