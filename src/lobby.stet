@@ -182,6 +182,11 @@ pub fn Lobby.run(edit self, edit tx: Tx, client: ClientId, command: Command) {
   if command is :quit { @clients.at_to_edit(client).outbox.is_last = true }
 }
 
+pub fn Lobby.try_fast_talk(edit self, client: ClientId, size: Int) -> Bool {
+  name = @clients.at(client).room else return false
+  @rooms.at_to_edit(name).try_fast_talk(size, Clock.monotonic())
+}
+
 fn Lobby.expire_turn(edit self, edit tx: Tx, name: Name, now: MonotonicTime) {
   edit overdue = @rooms.get_to_edit(name) else return  // Everyone may have left since it was found.
   var mail = Mail()

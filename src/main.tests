@@ -757,7 +757,10 @@ test "a client that talks too fast is slowed down, and loses none of its lines" 
     })
 
     for text in heard { expect lines_after(text, "said: ann, ") == remarks }
-    expect 49_000 <= checkpoint().at - since.at <= 50_000  // Each line counts as 250 bytes.
+
+    // Each line counts as 250 bytes. After the first 8 KB, she and the table have 500 a second
+    // each.
+    expect 16_000 <= checkpoint().at - since.at <= 17_000
   })
 }
 
@@ -791,5 +794,36 @@ test "hanging up with a backlog of talk frees the seat" with scenarios {
     close("ann")
     wait(2s)
     expect receive("bob").ends_with("left: ann\ntable: main has bob\n")
+  })
+}
+
+test "a paste of 8 KB isn't slowed, whatever is said at another table" with scenarios {
+  with_server(() => {
+    seat(["ann"])
+    seat(["cy"], "hill")
+    _ = send("cy", "say {longest_remark}\n".repeat(100))
+    expect send("ann", "say {longest_remark}\n".repeat(29) + "look\n")
+      == "said: ann, {longest_remark}\n".repeat(29) + "table: main has ann\n"
+  })
+}
+
+test "strangers can't flood a table with talk by coming back on new connections" with scenarios {
+  ending = each("leave\n", "quit\n", "say {longest_remark}\n".repeat(10))
+  with_server(() => {
+    seat(["ann"])
+    since = checkpoint()
+    var heard = 0
+    for round in 0..40 {
+      _ = tasks.map_index(5, i => {
+        name = "stranger{round}x{i}".pad_end(16, 'x')
+        _ = write_bytes(name, "join {name}\nsay {longest_remark}\n{ending}", 10ms)
+        close(name)
+      })
+
+      heard += write_bytes("ann", "", 10ms).bytes().size
+      expect heard <= 24_000 + 4 * (checkpoint().at - since.at)
+    }
+
+    expect send("ann", "quit\n").ends_with("bye: thanks for riding\n")
   })
 }

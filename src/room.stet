@@ -15,6 +15,10 @@ const computer_names: List<Name> = ["bot1", "bot2", "bot3", "bot4", "bot5", "bot
 // keeps the count, since a stranger could use a new connection each time.
 const join_limit = BucketLimit { n: 2, per: 1s, burst: 30 }
 
+// The bytes of talk that may come faster than a speaker's own pace, as in a paste. The table keeps
+// this count too, for the same reason.
+const fast_talk_limit = BucketLimit { n: 500, per: 1s, burst: 8 << 10 }
+
 pub type Refusal =
   | name_taken
   | table_full
@@ -53,6 +57,7 @@ pub type Room {
   name: Name,
   turn_time: Duration,
   joins_left: Bucket,
+  fast_talk_left: Bucket,
   seats: List<Seat> = [],  // in the order that they were taken
   race: Race? = none,
 }
@@ -72,7 +77,12 @@ pub type Room {
   claim if @race is some(race) { has_person_racing(@seats, race.game) }
 
 pub fn Room.new(name: Name, turn_time: Duration, now: MonotonicTime) -> Room {
-  Room { name, turn_time, joins_left: Bucket.full(join_limit, now) }
+  Room {
+    name,
+    turn_time,
+    joins_left: Bucket.full(join_limit, now),
+    fast_talk_left: Bucket.full(fast_talk_limit, now),
+  }
 }
 
 pub fn Room.is_empty(self) -> Bool { @seats.is_empty() }
@@ -549,6 +559,11 @@ pub fn Room.say(self, edit mail: Mail, client: ClientId, remark: Remark) {
   claim never panics
 
   @announce(edit mail, "said: {@seats[@seat_of(client)].name}, {remark}")
+}
+
+// Counts this many bytes of fast talk, or returns false if the table has had too much.
+pub fn Room.try_fast_talk(edit self, size: Int, now: MonotonicTime) -> Bool {
+  (@fast_talk_left.try_take_many(fast_talk_limit, now, size) catch _ { return false }) is :allowed
 }
 
 fn Room.seat_on_turn(self, riding: Game) -> Int {

@@ -67,7 +67,7 @@ pub fn handle_connection(edit connection: listener.Connection) {
     done = run_line(session.client, line)
     if done is some(:pass) { pace_passes(edit connection, edit passes_left) }
     ready_at = match done {
-      some(:say(remark)) => pace_talk(remark, ready_at)
+      some(:say(remark)) => pace_talk(session.client, remark, ready_at)
       else => Clock.monotonic()
     }
   }
@@ -115,9 +115,13 @@ fn pace_passes(edit connection: listener.Connection, edit passes_left: Bucket) {
 // Everyone at a table hears a remark, so at full speed talk would fill their outboxes. This returns
 // when the speaker's next line may be read. A remark's time counts from the line before it, so one
 // that was typed by hand has already had its time.
-fn pace_talk(remark: Remark, previous_line: MonotonicTime) -> MonotonicTime {
+fn pace_talk(client: ClientId, remark: Remark, previous_line: MonotonicTime) -> MonotonicTime {
   size = remark.size + said_line_overhead
-  max(previous_line + talk_time_per_byte * size, Clock.monotonic())
+  due = previous_line + talk_time_per_byte * size
+  now = Clock.monotonic()
+  may_go_on =
+    due <= now or shared_state.change(Shared, (state, _) => state.try_fast_talk(client, size))
+  if may_go_on { now } else { due }
 }
 
 // Returns the command, unless it was refused. A mistake doesn't close the connection, since a typo
