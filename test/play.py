@@ -230,8 +230,11 @@ class Referee:
             await self.all_hear(f"left: {player.name}", self.roll_call())
 
     async def meddle(self):
-        """Someone else looks at the table, and tries to move out of turn."""
+        """Someone else talks, looks at the table, and tries to move out of turn."""
         player = random.choice([player for player in self.seats if player is not self.turn])
+        remark = random.choice(["pass", "quit", "front 20", "Allez,  René", "x" * 252])
+        player.say(f"say {remark}")
+        await self.all_hear(f"said: {player.name}, {remark}")
         player.say(f"look\npass\n{random.choice(list(SHIFTS))}")
         await player.hear(self.roll_call(), self.road_line, self.turn_line(), self.cards_line())
         if player.hand:
