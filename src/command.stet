@@ -5,9 +5,16 @@ import ./gear { Shift, Teeth }
 pub type Name = Text where 1 <= it.size <= 16 and it.bytes.all(c => c is 'a'..='z' | '0'..='9')
 
 // What a player says. With a control character, it could do either of those things.
-pub type Remark = Text where not it.is_empty() and not it.chars.any(c => is_control(c))
+pub type Remark = Text where not it.is_empty() and not has_control_character(it)
 
-fn is_control(c: Char) -> Bool { Int(c) is 0..=0x1f | 0x7f..=0x9f }
+fn has_control_character(text: Str) -> Bool {
+  text.bytes.any(byte => byte < ' ' or byte == 0x7f) or text.chars.any(c => Int(c) is 0x80..=0x9f)
+}
+
+// No name or remark can end the line that it's shown in, or start an escape sequence.
+pub proof fn stays_on_its_line(name: Name, remark: Remark) {
+  claim every byte in name.bytes + remark.bytes { byte >= ' ' and byte != 0x7f }
+}
 
 const padding = ascii_set(" \t\r")
 

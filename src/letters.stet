@@ -20,3 +20,7 @@ pub spec fn Mail.has_gained(self, earlier: Mail, client: ClientId, text: Str) ->
     and @written[count].0 == client
     and @written[count].1 == text + "\n"
 }
+
+pub spec fn text_for(letters: [(ClientId, Text)], client: ClientId) -> [u8] {
+  letters.flat_map(letter => if letter.0 == client { letter.1 } else { "" })
+}

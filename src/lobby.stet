@@ -3,7 +3,7 @@
 import shared_state { SharedState, Table, Tx, Visitor }
 import tasks
 import ./command { Command, Name }
-import ./letters { ClientId, Mail }
+import ./letters { ClientId, Mail, text_for }
 import ./room { Room }
 import ./words
 
@@ -63,10 +63,6 @@ pub fn Lobby.take_outbox(edit self, client: ClientId) -> Outbox {
   }
 
   replace(edit @clients.at_to_edit(client).outbox, Outbox {})
-}
-
-spec fn text_for(letters: [(ClientId, Text)], client: ClientId) -> [u8] {
-  letters.flat_map(letter => if letter.0 == client { letter.1 } else { "" })
 }
 
 // Whether the outbox has gained just this text, or if that doesn't fit, its start and a goodbye.
@@ -150,6 +146,23 @@ pub fn Lobby.run(edit self, edit tx: Tx, client: ClientId, command: Command) {
     reason == if (old self).is_seated(client) { :already_seated } else { :not_seated }
   }
 
+  // Talk reaches just those at the speaker's table, as one line, and changes no table or seat.
+  claim if command is :say(remark) and (old @clients).get(client) is some(speaker) {
+    succeeds == (speaker.room is not none)
+      and (every name: Name { identical(@rooms.get(name), (old @rooms).get(name)) })
+      and every reader: ClientId {
+        if (old @clients).get(reader) is some(was) {
+          @clients.get(reader) is some(now)
+            and now.room == was.room
+            and if speaker.room is some(name) and was.room == name {
+              now.outbox.has_gained(was.outbox, (old @rooms).at(name).said_line(client, remark))
+            } else {
+              now.outbox.has_gained(was.outbox, [])
+            }
+        }
+      }
+  }
+
   // Whoever could guess the seed would know every hand.
   claim before Room.start(_, _, seed, _) {
     last Random.below(choices) returned drawn and drawn == seed and choices > 1 << 62
@@ -183,6 +196,13 @@ pub fn Lobby.run(edit self, edit tx: Tx, client: ClientId, command: Command) {
 }
 
 pub fn Lobby.try_fast_talk(edit self, client: ClientId, size: Int) -> Bool {
+  claim identical(@clients, old @clients)
+  claim every name: Name {
+    if (old @rooms).get(name) is some(was) {
+      @rooms.get(name) is some(now) and now.is_same_table(was)
+    }
+  }
+
   name = @clients.at(client).room else return false
   @rooms.at_to_edit(name).try_fast_talk(size, Clock.monotonic())
 }

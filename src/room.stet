@@ -3,7 +3,7 @@ import rate_limit { Bucket, BucketLimit }
 import ./command { Name, Remark }
 import ./game { Game, View, max_players, min_players }
 import ./gear { Shift }
-import ./letters { ClientId, Mail }
+import ./letters { ClientId, Mail, text_for }
 import ./words
 
 const max_missed_turns = 2  // in a row, after which a player loses their seat
@@ -145,7 +145,18 @@ spec fn Room.has_forgiven(self, earlier: [Seat], client: ClientId) -> Bool {
 }
 
 fn Room.announce(self, edit mail: Mail, text: Str) {
-  for seat in @seats {
+  claim every reader: ClientId {
+    text_for(mail.letters(), reader)
+      == text_for((old mail).letters(), reader) + if @has_client(reader) { text + "\n" } else { "" }
+  }
+
+  for at, seat in @seats {
+    invariant every reader: ClientId {
+      text_for(mail.letters(), reader)
+        == text_for((old mail).letters(), reader)
+          + if @seats[..at].any(each => each.client == reader) { text + "\n" } else { "" }
+    }
+
     if seat.client is some(client) { mail.tell(client, text) }
   }
 }
@@ -554,15 +565,36 @@ pub fn Room.look(self, edit mail: Mail, client: ClientId, now: MonotonicTime) {
   if shown.is_racing(name) { @show(edit mail, at, shown, words.hand) }
 }
 
+// What the table has to read when this client talks.
+pub spec fn Room.said_line(self, client: ClientId, remark: Remark) -> [u8] {
+  speaker = @seats.first_where(seat => seat.client == client) else return []
+  "said: " + speaker.name + ", " + remark + "\n"
+}
+
 pub fn Room.say(self, edit mail: Mail, client: ClientId, remark: Remark) {
   require @has_client(client)
   claim never panics
 
+  // Each person here gets the line once, and nobody else gets anything.
+  claim every reader: ClientId {
+    text_for(mail.letters(), reader)
+      == text_for((old mail).letters(), reader)
+        + if @has_client(reader) { @said_line(client, remark) } else { "" }
+  }
+
   @announce(edit mail, "said: {@seats[@seat_of(client)].name}, {remark}")
+}
+
+// Whether nothing differs but the count of fast talk.
+pub spec fn Room.is_same_table(self, earlier: Room) -> Bool {
+  identical(self, Room { ..earlier, fast_talk_left: @fast_talk_left })
 }
 
 // Counts this many bytes of fast talk, or returns false if the table has had too much.
 pub fn Room.try_fast_talk(edit self, size: Int, now: MonotonicTime) -> Bool {
+  claim never panics
+  claim @is_same_table(old self)
+
   (@fast_talk_left.try_take_many(fast_talk_limit, now, size) catch _ { return false }) is :allowed
 }
 
