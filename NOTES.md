@@ -90,3 +90,4 @@ These hold at every table, with computers or without.
 - Each person may talk at 500 bytes a second, whatever the others do. A line counts as its text and 25
   bytes more. For faster talk, such as a paste, a table shares 8 KB, which refills at 500 bytes a second.
   When that's used up, the speaker's next line waits, for under 0.6 seconds. They still get their news.
+  Lines that are still waiting when they hang up, or when the server shuts down, may be dropped.

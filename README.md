@@ -37,6 +37,7 @@ The largest and smallest sprockets are the hardest to shed, so play them when yo
 | `front 22`, `rear 18`, `both 22 18` | shift |
 | `pass` | play nothing this turn |
 | `look` | see the road, the gear, your hand and your shifts again |
+| `say TEXT` | talk to everyone at your table |
 | `leave`, `quit` | leave the table, or the server |
 | `help` | see the rules and these commands |
 
@@ -49,6 +50,18 @@ Each line from the server begins with a word and a colon. A turn looks like this
     shift: rear 18     20/18 (1.111)
     shift: both 26 18  26/18 (1.444)
     go: type one of those shifts, or pass, within 60s
+
+## Talking
+Once you're seated, you can talk at any time, in or out of turn. If Ann types `say One more game?`,
+every person at her table reads this, and so does she:
+
+    said: ann, One more game?
+
+- A line is 256 bytes at most, which leaves 252 for the text after `say` and a space. A longer line
+  closes your connection. An accented letter takes two bytes or more.
+- Any UTF-8 will do, except for control characters. The text is never taken as a command.
+- Talking isn't a move, so your turn's timer keeps running.
+- A flood of talk is slowed down, and not refused. Whatever you type next waits behind it.
 
 ## Computer riders
 - A computer takes the first free name of `bot1`, `bot2` and so on, and `table:` lines put `(computer)`
@@ -107,6 +120,14 @@ Each of these holds for every input.
   last computer, which is also the one that `unbot` unseats. A refused join unseats nobody.
 - Every table in the lobby has a person. The last one's leaving empties it and ends its game.
 
+**Talk** (src/command.stet, room.stet and lobby.stet)
+- A remark is accepted exactly when its speaker has a seat. Each person at that table then gets one
+  `said:` line, with the speaker's name and the remark, unless their connection is ending. Nobody else
+  gets anything.
+- No name or remark holds a line feed, a carriage return, an escape or any other ASCII control character.
+- Saying it changes no table or seat, and so no hand, gear, turn, deadline or missed turn. Pacing it
+  changes only the table's count of fast talk.
+
 **Hidden hands** (src/privacy.stet, and the claims in main.stet, room.stet and lobby.stet)
 - Your view of a game has your own cards. Nothing that a game answers you, refusals included, depends
   on which cards the others hold, except the cards that they play and when they have no shift.
@@ -123,7 +144,8 @@ These proofs say nothing of timing, of code that shows the seed or compares a ha
 how hard the seed is to work out from the cards.
 
 ## What's only tested
-- Reading commands, knowing whose they are, and wording the lines.
+- Reading commands, knowing whose they are, and wording the lines. That includes trimming a remark, and
+  refusing one that isn't UTF-8 or has a character from U+0080 to U+009F.
 - That everyone is told of each move, that the lines are handed over for delivery, and that an outbox
   is written to its own socket alone.
 - That the deal shares out the right deck, and that a game ends if players shift when they can.
@@ -131,10 +153,10 @@ how hard the seed is to work out from the cards.
   it names.
 - That a computer plays within two seconds by a real clock, that it takes the first free name, and that
   its rule never leaves a tie. The last is tried for every gear and pair of shifts.
-- That others can't flood a player with news, and the limits on joins and passes that see to it.
+- That others can't flood a player with news, and the limits on joins, passes and talk that see to it.
 - Hang-ups, idle clients, clients that don't read, and players who act at the same time.
 
 test/play.py plays 100 games at once against the built server, with players who leave, quit or hang
 up, and then eight in which one runs out of time. Its referee keeps its own game, and checks every
 line that each player is sent. test/computers.py has it check 40 games against computers, and times
-each of their plays.
+each of their plays. test/talk.py floods tables with the longest talk, and bounds what a player is sent.
