@@ -75,7 +75,8 @@ every person at her table reads this, and so does she:
 - Once no person is still racing, the computers finish at once, and you're told only their places.
 
 ## What's proved
-Each of these holds for every input.
+Each of these holds for every input. They cover what the game and its tables decide. Reading what you
+type and telling you the outcome are mostly just tested, as the next section says.
 
 **The rules** (src/gear.stet, hand.stet, road.stet and game.stet)
 - A play is accepted exactly when it's your turn, you hold the cards, the gear beats the last one as
@@ -92,30 +93,30 @@ Each of these holds for every input.
   skips nobody who has one, and comes to one who has within 78 passes.
 
 **A table** (src/room.stet and lobby.stet)
-- After a deal, a play, a pass, a late turn or a leaving, the table holds the game that results from
-  making that move once, and then passing for those who have no shift. If the move leaves no person in
-  the race, it holds none.
+- A table makes each move once, by the rules above, and then passes for those who have no shift. That
+  goes for a deal, a play, a pass, a late turn and a leaving. A move that ends the game frees the table
+  for another, but the ranking that's then announced is only tested.
 - The lobby and each table agree on who sits there.
 - Everyone who is still racing has a seat. A running game always has a deadline, and is waiting for a
   player who has a shift.
 - A deal, a play or a pass gives the next player a whole turn, which for a computer is one second, and
   so does leaving in your own turn. A refused move doesn't shift the deadline, and nor does anyone
   else's leaving.
-- When the table is told that a person's deadline has come, it counts that against them alone. The
-  first time it starts a new turn, and the second time it names them to be unseated. A play or a
-  pass clears that player's missed turn, and a deal clears everyone's.
+- A missed turn counts against that player alone. The first is a pass, and at the second the table asks
+  the lobby to unseat them. A play or a pass clears that player's missed turn, and a deal clears
+  everyone's.
 - Joining, `bot`, `unbot`, starting, playing and passing are refused exactly when they have to be, for
   a true reason.
-- Nothing that a table is asked makes it panic, given that the client sits there, or for a join,
-  doesn't yet. That condition is checked on every call.
+- No command or late turn makes a table panic, as long as the client sits there, or for a join, doesn't
+  yet. That condition is checked on every call.
 
 **Computers** (src/computer.stet, game.stet, privacy.stet, room.stet and lobby.stet)
 - A computer chooses a shift that a person could play with its hand, and no other is better by the rule
   above. The choice depends only on that hand, the gear and the slope.
-- When the table is told that a computer's second is up, the computer plays that shift, and the next
-  player gets a whole turn. It never misses a turn.
-- A table never waits on a game with only computers in it. Playing one out always ends, plays only the
-  computers' own choices, and ranks everyone once.
+- When its second is up, a computer plays that shift, and the next player gets a whole turn. It never
+  misses a turn.
+- When computers finish a game at once, that always ends, they play only their own choices, and everyone
+  is ranked once. That they do so exactly when no person is still racing is only tested.
 - Between games, a join is refused as full only if six people sit there. At a full table it replaces the
   last computer, which is also the one that `unbot` unseats. A refused join unseats nobody.
 - Every table in the lobby has a person. The last one's leaving empties it and ends its game.
@@ -125,20 +126,20 @@ Each of these holds for every input.
   `said:` line, with the speaker's name and the remark, unless their connection is ending. Nobody else
   gets anything.
 - No name or remark holds a line feed, a carriage return, an escape or any other ASCII control character.
-- Saying it changes no table or seat, and so no hand, gear, turn, deadline or missed turn. Pacing it
-  changes only the table's count of fast talk.
+  A remark may still look like two lines, if your terminal wraps it or your client breaks it at U+2028.
+- A remark changes no seat, hand, gear, turn, deadline or missed turn. But if you flood the table, your
+  own next move waits behind your talk, so it may miss your turn or be played in a later one.
 
 **Hidden hands** (src/privacy.stet, and the claims in main.stet, room.stet and lobby.stet)
 - Your view of a game has your own cards. Nothing that a game answers you, refusals included, depends
   on which cards the others hold, except the cards that they play and when they have no shift.
   Since a computer's rule is known, its play also tells you that it had no better one, and the order in
   which computers finish at once depends on their cards.
-- Only three of a game's methods can read the cards that were dealt. Only two functions can word a
-  line from a hand or from its shifts, and each addresses that line to the hand's owner alone, or for
-  a computer, to nobody. A table tries a person's shift only on their own hand.
-- Only delivery can read an addressed line. It gives a client's outbox their own lines, in order, and
-  nobody else's, until a `quit` or an overflow closes it. Taking an outbox gives all of it, once.
-- The seed that the lobby gives each deal is drawn at random, from over 2^62.
+- A line that shows a hand or its shifts is addressed to that hand's owner alone, or for a computer, to
+  nobody. A shift that you type is tried only on your own hand.
+- The lines that are addressed to you go into your outbox, once each and in order, until you quit or fall
+  too far behind. Nobody else's do.
+- Each deal is given a seed that's drawn at random, from over 2^62. Shuffling by it is only tested.
 
 These proofs say nothing of timing, of code that shows the seed or compares a hand with a guess, or of
 how hard the seed is to work out from the cards.
@@ -149,8 +150,8 @@ how hard the seed is to work out from the cards.
 - That everyone is told of each move, that the lines are handed over for delivery, and that an outbox
   is written to its own socket alone.
 - That the deal shares out the right deck, and that a game ends if players shift when they can.
-- That the lobby passes each command to its table, tells it when a deadline has come, and unseats whom
-  it names.
+- That the lobby passes each command to its table, notices when a turn has run out or a computer is due,
+  and unseats a player when the table asks.
 - That a computer plays within two seconds by a real clock, that it takes the first free name, and that
   its rule never leaves a tie. The last is tried for every gear and pair of shifts.
 - That others can't flood a player with news, and the limits on joins, passes and talk that see to it.
