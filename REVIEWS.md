@@ -34,3 +34,39 @@ README.md, NOTES.md or the ticket allows each of these, but each could hurt a pl
    a player who has finished from her ranking and her next game.
 4. **The shuffle has a 63-bit seed,** so someone who could search those would learn every hand. That
    search wasn't tried.
+
+## 2027-01-08, a second review, of commit 9de6ab2
+**No bug was found.**
+
+### What was tried
+This looked where the review above didn't, also against the built server.
+- 600 games of two to five people with computers, in which people left, quit or missed turns. Each
+  ranking matched who had finished and who had left. In the 77 where only computers were left to race
+  each other, the table was told just their places and the ranking.
+- 26,960 games in a row on the same six connections. Every deal held the whole deck, and none came twice.
+  The cards, first player, first road and winner were spread evenly. Memory leveled off at 4 MB.
+- 150,000 clients in turn that each started a game and reset the connection, which left under 6 MB in use.
+  Then 14,900 games whose people all reset together, after which every table was free.
+- A full server, short of files and then of memory: newcomers were told so, and a seated player was still
+  served. So was one beside 126 clients that asked for `help` without reading, in 64 MB.
+- The long timeouts, by a real clock. A client that stopped reading went after a minute. Those with no
+  seat went after ten, even one that trickled bytes. Silent ones with seats stayed for all 16 minutes.
+- SIGTERM and SIGINT during 20 games: everyone read the goodbye, and no false leaving or ranking. A server
+  that was suspended past four tables' deadlines still took the moves that had been sent in time.
+- The edges of the options, names and card numbers. A first line of HTTP or telnet negotiation, a line of
+  256 bytes with news arriving between its CR and LF, and commands after `quit`.
+
+### For the owner to decide
+README.md or NOTES.md allows each of these, but each could hurt a player. The four above still stand.
+1. **One long remark forfeits the game.** In a game, Ann typed `say` and 127 Cyrillic letters, which is
+   258 bytes. She read `bye: that line was too long`, the table read `left: ann`, and she couldn't rejoin.
+   Now that people talk, that's an easy slip, and other mistakes in typing are only refused.
+2. **A late or doubled `pass` gives away the lead.** With `--turn-seconds 2`, two players passed, and the
+   third typed `pass` just after running out of time. The timeout had dropped the chain, so the pass was
+   taken on the new road, where they had 15 shifts. Sending `pass` twice did the same. This needs no flood.
+3. **A lost network keeps its owner out of their own name.** Between games, Ann's client stopped answering
+   packets without closing. On a new connection, `join ann` was refused because the name was taken. Her
+   old seat was freed after 3 minutes at a quiet table, and after nearly 16 where Bob had spoken once.
+4. **A passer-by can start the game that others are holding for a friend.** While Ann and Bob waited for
+   Di, a stranger sent `join`, `start` and `quit`. That left the two in a game by themselves, and Di was
+   refused because it was under way.
