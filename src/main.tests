@@ -6,6 +6,7 @@ import ./command { Command }
 import ./words
 
 const hint = "hint: type bot to add a computer rider\n"
+const too_long = "refused: that line is over 256 bytes\n"
 const longest_remark: Text = "x".repeat(252)
 
 fn with_server(scenario: fn()) {
@@ -825,5 +826,32 @@ test "strangers can't flood a table with talk by coming back on new connections"
     }
 
     expect send("ann", "quit\n").ends_with("bye: thanks for riding\n")
+  })
+}
+
+test "a remark that's too long costs its speaker neither their turn nor their seat" with scenarios {
+  ending = each("\n", "\r\n")
+  with_server(() => {
+    (leader, prompt) = start_trio()
+    other = if leader == "bob" { "ann" } else { "bob" }
+    expect send(leader, "say {"ж".repeat(127)}{ending}") == too_long
+    expect receive(other) == ""
+    looked = send(leader, "look\n")
+    expect lines_after(looked, "hand: ") == lines_after(prompt, "hand: ").last_items(1)
+    expect looked.contains("go: ")
+
+    said = "said: {leader}, {"ж".repeat(126)}\n"
+    expect send(leader, "say {"ж".repeat(126)}{ending}") == said
+    expect receive(other) == said
+  })
+}
+
+test "news arrives during a line that's too long, and the line's end isn't obeyed" with scenarios {
+  with_server(() => {
+    seat(["ann", "bob"])
+    expect send("ann", " ".repeat(100_000)) == too_long
+    _ = send("bob", "say hi\n")
+    expect receive("ann") == "said: bob, hi\n"
+    expect send("ann", "quit\nlook\n") == "table: main has ann, bob\n"
   })
 }
