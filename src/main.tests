@@ -855,3 +855,32 @@ test "news arrives during a line that's too long, and the line's end isn't obeye
     expect send("ann", "quit\nlook\n") == "table: main has ann, bob\n"
   })
 }
+
+type Overrun = Int where -3 <= it <= 70_000
+type Gap = Int where 0 <= it <= 70_260
+
+// A line that begins and ends with a command, and arrives in two parts.
+data SplitLine { overrun: Overrun, has_cr: Bool, cut_at: Gap, counts_from_start: Bool }
+type SplitLines = List<SplitLine> where 1 <= it.size <= 6
+
+test "however long a line is, and however it arrives, it's obeyed whole or refused once" (
+  lines: SplitLines,
+) with scenarios {
+  with_server(() => {
+    seat(["ann", "bob"])
+    for SplitLine { overrun, has_cr, cut_at, counts_from_start } in lines {
+      remark = "a".pad_end(248 + overrun) + "quit"
+      line = "say {remark}{if has_cr { "\r" } else { "" }}\n"
+      gap = cut_at % line.size
+      cut = if counts_from_start { gap } else { line.size - 1 - gap }
+      var heard = send("ann", line[..cut])
+      expect send("bob", "say hi\n") == "said: bob, hi\n"
+      expect receive("ann") == "said: bob, hi\n"
+
+      heard.add(send("ann", "{line[cut..]}look\n"))
+      said = if overrun > 0 { "" } else { "said: ann, {remark}\n" }
+      expect heard == "{if overrun > 0 { too_long } else { said }}table: main has ann, bob\n"
+      expect receive("bob") == said
+    }
+  })
+}
