@@ -25,6 +25,7 @@ These hold at every table, with computers or without.
 11. Whatever someone says reaches me only if I sit at their table, and only as one `said:` line under
     their own name.
 12. Talking changes no hand, gear, turn or deadline.
+13. A line that's too long costs me nothing, and no part of it is obeyed.
 
 ## Other rules that a player would notice
 - A dropped chain is what ends a road: everyone who is still racing has passed in a row. It's never a
@@ -51,9 +52,11 @@ These hold at every table, with computers or without.
 - After 50 passes in quick succession, a client is slowed to five a second. None is refused for that.
 - Names of players and tables are 1 to 16 ASCII letters or digits, and case is ignored. A player's
   name only has to be unique at their table. Anyone who knows a table's name may join it.
-- A mistyped command is refused, and a blank line is ignored. The connection is closed after a line of
-  over 256 bytes, ten minutes with neither a seat nor a whole line, or falling far behind in reading
-  (32 KB queued, or a minute without taking any).
+- A mistyped command is refused, and a blank line is ignored. The connection is closed after ten
+  minutes with neither a seat nor a whole line, or falling far behind in reading (32 KB queued, or a
+  minute without taking any).
+- A line of over 256 bytes, not counting its ending, gets one refusal, which may come before the line
+  has ended. The rest is thrown away as it arrives, and news still goes out meanwhile.
 
 ### Computer riders
 - Between games, anyone seated may type `bot` to seat a computer, or `unbot` to unseat the one that was

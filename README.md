@@ -58,7 +58,7 @@ every person at her table reads this, and so does she:
     said: ann, One more game?
 
 - A line is 256 bytes at most, which leaves 252 for the text after `say` and a space. A longer line
-  closes your connection. An accented letter takes two bytes or more.
+  is refused whole, and costs you nothing. An accented letter takes two bytes or more.
 - Any UTF-8 will do, except for control characters. The text is never taken as a command.
 - Talking isn't a move, so your turn's timer keeps running.
 - A flood of talk is slowed down, and not refused. Whatever you type next waits behind it.
@@ -155,9 +155,11 @@ how hard the seed is to work out from the cards.
 - That a computer plays within two seconds by a real clock, that it takes the first free name, and that
   its rule never leaves a tie. The last is tried for every gear and pair of shifts.
 - That others can't flood a player with news, and the limits on joins, passes and talk that see to it.
+- That a line of over 256 bytes is refused once, that none of it is obeyed, and that it isn't kept.
 - Hang-ups, idle clients, clients that don't read, and players who act at the same time.
 
 test/play.py plays 100 games at once against the built server, with players who leave, quit or hang
 up, and then eight in which one runs out of time. Its referee keeps its own game, and checks every
 line that each player is sent. test/computers.py has it check 40 games against computers, and times
 each of their plays. test/talk.py floods tables with the longest talk, and bounds what a player is sent.
+test/long_line.py sends a line of 500 MB, while others talk.

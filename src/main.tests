@@ -340,11 +340,12 @@ test "a bad name or card is refused for what's wrong with it" with scenarios {
   })
 }
 
-test "a typo keeps the connection, and an endless line doesn't" with scenarios {
+test "a typo keeps the connection, and so does a line that's too long" with scenarios {
   with_server(() => {
     connect("ann")
     expect send("ann", "jion ann\n").starts_with("refused: that isn't a command")
-    expect send("ann", "{"x".repeat(300)}\n") == "bye: that line was too long\n"
+    expect send("ann", "{"x".repeat(300)}\n".repeat(2)) == too_long.repeat(2)
+    expect send("ann", "quit\n") == "bye: thanks for riding\n"
   })
 }
 
@@ -618,8 +619,8 @@ test "a remark keeps its case and inner spaces, and may fill a line" with scenar
 
     expect send("ann", "say {longest_remark}{ending}") == "said: ann, {longest_remark}\n"
     expect receive("bob") == "said: ann, {longest_remark}\n"
-    expect send("ann", "say {longest_remark}x{ending}") == "bye: that line was too long\n"
-    expect receive("bob") == "left: ann\ntable: main has bob\n"
+    expect send("ann", "say {longest_remark}x{ending}") == too_long
+    expect receive("bob") == ""
   })
 }
 
@@ -882,5 +883,27 @@ test "however long a line is, and however it arrives, it's obeyed whole or refus
       expect heard == "{if overrun > 0 { too_long } else { said }}table: main has ann, bob\n"
       expect receive("bob") == said
     }
+  })
+}
+
+test "a line that never ends doesn't keep a connection open without a seat" with scenarios {
+  with_server(() => {
+    connect("ann")
+    expect send("ann", "x".repeat(300)) == too_long
+    for _ in 0..9 { expect write_bytes("ann", "x".repeat(300), 1m).bytes() == "" }
+    wait(1m)
+    expect receive("ann") == "bye: you were silent for too long\n"
+  })
+}
+
+test "a shutdown doesn't wait for the end of a line that's too long" with scenarios {
+  with_server(() => {
+    seat(["ann"])
+    expect send("ann", "x".repeat(300)) == too_long
+    since = checkpoint()
+    send_sigterm()
+    expect since.exit_codes() == [0]
+    expect checkpoint().at - since.at < 1000
+    expect receive("ann") == "bye: the server is shutting down\n"
   })
 }

@@ -48,6 +48,7 @@ pub fn handle_connection(edit connection: listener.Connection) {
   var deadline: MonotonicTime? = none  // for the next line
   var passes_left = Bucket.full(pass_limit, Clock.monotonic())
   var ready_at = Clock.monotonic()  // No line is read before this.
+  var is_too_long = false  // whether the line that's arriving has been refused for its length
   loop {
     outbox = shared_state.change(Shared, (state, _) => state.take_outbox(session.client))
     connection.send(outbox.text)
@@ -61,9 +62,21 @@ pub fn handle_connection(edit connection: listener.Connection) {
       continue
     }
 
-    line = read_line_or_news(edit connection, session.client, deadline) else continue
+    arrived = read_line_or_news(edit connection, session.client, deadline) catch :too_long {
+      if not is_too_long {
+        tell(session.client, "refused: that line is over {max_line_size} bytes")
+      }
+
+      is_too_long = true
+
+      // `skip_line` would hold up the news. This leaves the line's end to be read, and ignored.
+      connection.skip(connection.buffered().find_or_end('\n'))
+      continue
+    }
+
+    line = arrived else continue
     deadline = none
-    if line.trim().is_empty() { continue }
+    if replace(edit is_too_long, false) or line.trim().is_empty() { continue }
     done = run_line(session.client, line)
     if done is some(:pass) { pace_passes(edit connection, edit passes_left) }
     ready_at = match done {
@@ -150,7 +163,6 @@ pub fn send_goodbye(socket: net.Conn, reason: listener.EndReason) {
     :full => _ = Net.write(socket, "bye: the server is full\n")
     :draining => _ = Net.write(socket, "bye: the server is shutting down\n")
     :idle => _ = Net.write(socket, "bye: you were silent for too long\n")
-    :too_long => _ = Net.write(socket, "bye: that line was too long\n")
-    :stopped(_) | :closed | :aborted => {}
+    :stopped(_) | :too_long | :closed | :aborted => {}
   }
 }
