@@ -3,10 +3,13 @@
 import tasks
 import server/scenarios { checkpoint, close, send_sigterm, wait, write_bytes, write_bytes_until }
 import ./command { Command }
+import ./gear { Teeth }
+import ./road { Road }
 import ./words
 
 const hint = "hint: type bot to add a computer rider\n"
 const too_long = "refused: that line is over 256 bytes\n"
+const new_road = "refused: this is a new road. Type pass again if you mean it\n"
 const longest_remark: Text = "x".repeat(252)
 
 fn with_server(scenario: fn()) {
@@ -905,5 +908,67 @@ test "a shutdown doesn't wait for the end of a line that's too long" with scenar
     expect since.exit_codes() == [0]
     expect checkpoint().at - since.at < 1000
     expect receive("ann") == "bye: the server is shutting down\n"
+  })
+}
+
+fn cards_in(prompt: Str) -> List<Teeth> {
+  held = lines_after(prompt, "hand: ").last() else panic("a prompt shows the hand")
+  held.words().filter_map(word => Teeth.of(try word.to_int()))
+}
+
+// Deals until two players have passed, and the third has a shift on this road and the next. Returns
+// the third, and one of the two.
+fn let_two_pass() -> (Text, Text) {
+  seat(trio)
+  loop {
+    order = lines_after(send("ann", "start\n"), "start: the order of play is ")[0]
+    [first, second, third] = order.split_text(", ").list() else panic("three were dealt in")
+    for name in [first, second] { _ = send(name, "pass\n") }
+    _ = receive(first)
+    has_dropped = receive(third).contains("dropped: ")
+    looked = send(third, "look\n")
+    opens_next_road = Road.all.any(next => {
+      looked.contains("Then comes {next.title}")
+        and cards_in(looked).any(card => next.opens_with(card))
+    })
+
+    if not has_dropped and opens_next_road { return (third, first) }
+    for line in ["leave\n", "join NAME\n"] {
+      for name in trio { _ = send(name, line.replace("NAME", name)) }
+    }
+  }
+}
+
+test "a doubled pass doesn't give away the lead on a new road" with scenarios {
+  with_server(() => {
+    (last, other) = let_two_pass()
+    heard = send(last, "pass\npass\n")
+    expect heard.starts_with("passed: {last}\ndropped: ") and heard.ends_with("60s\n{new_road}")
+    told = receive(other)
+    expect told.count("passed: ") == 1 and not told.contains("refused: ")
+    expect lines_after(told, "turn: ")[0].starts_with("{last}, ")
+
+    _ = send(last, "pass\n")
+    expect receive(other).starts_with("passed: {last}\n")
+  })
+}
+
+test "a late pass is refused, which changes neither the deadline nor the missed turn"
+    with scenarios {
+  then_shifts = each(true, false)
+  scenarios.run(main, settings: ["--listen", "127.0.0.1:8090", "--turn-seconds", "3"], () => {
+    (last, _) = let_two_pass()
+    prompt = send_until(last, "", ["go: "])
+    since = checkpoint()
+    expect prompt.starts_with("passed: {last}, who ran out of time\ndropped: ")
+    wait(1s)
+    expect send(last, "pass\n") == new_road
+    if then_shifts {
+      expect send(last, "{first_shift(prompt)}\n").starts_with("played: {last}, ")
+    } else {
+      expect send_until(last, "", ["left: "])
+        == "away: {last} has missed 2 turns in a row\nleft: {last}\n"
+      expect 3000 <= checkpoint().at - since.at <= 4000
+    }
   })
 }

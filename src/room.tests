@@ -376,3 +376,13 @@ test "whatever two people do among computers, they see only their own hands, and
     expect mail.for_client(client).count("rank: ") == 2 + computers
   }
 }
+
+test "a pass is taken at once if others have chosen since the player's last" {
+  var room = three_started(), mail = Mail()
+  room.pass(edit mail, 0, now())
+  room.play(edit mail, 1, room.running().shifts("bob")[0], now())
+  room.pass(edit mail, 2, now())
+  mail = Mail()
+  room.pass(edit mail, 0, now())
+  expect mail.for_client(0).starts_with("passed: ann\n")
+}
