@@ -442,6 +442,23 @@ pub fn Room.pass(edit self, edit mail: Mail, client: ClientId, now: MonotonicTim
   @seats[at].missed_turns = 0
 }
 
+// Of two passes in a row from one player, one at most is taken. Nothing calls this.
+pub fn doubled_pass_counts_once(
+  edit room: Room,
+  client: ClientId,
+  now: MonotonicTime,
+) -> ProofOnly<Bool> fails nothing {
+  proved require room.has_client(client)
+  claim result
+
+  var mail = Mail()
+  spec before = room.held_game()
+  room.pass(edit mail, client, now) catch _ {}
+  spec between = room.held_game()
+  room.pass(edit mail, client, now) catch _ {}
+  proof_only(between == before or room.held_game() == between)
+}
+
 fn Room.pass_for(edit self, edit mail: Mail, name: Name, why: Str, now: MonotonicTime) {
   var after = copy @running()
   has_dropped = after.pass(name)

@@ -386,3 +386,67 @@ test "a pass is taken at once if others have chosen since the player's last" {
   room.pass(edit mail, 0, now())
   expect mail.for_client(0).starts_with("passed: ann\n")
 }
+
+const new_road = "refused: this is a new road. Type pass again if you mean it\n"
+
+// The deadline of the current turn, the game and the seats.
+fn Room.standing(self) -> (MonotonicTime?, Game?, List<Seat>) {
+  (@race?.turn_ends, @race?.game, @seats)
+}
+
+test "just the first pass is refused, in just the turns that a pass has brought straight back" (
+  players: Players,
+  seed: Int,
+) {
+  var mail = Mail(), rng = random.new(seed)
+  computers = rng.below(players)
+  var room = started(edit mail, players - computers, seed, computers), is_unseen = false
+  while room.race is not none {
+    mail = Mail()
+    seat = room.on_turn()
+    client = seat.client else {
+      room.step(edit mail)
+      continue
+    }
+
+    someone =
+      rng.choice(room.seats.filter_map(each => each.client)) else panic("a person sits here")
+    before = room.standing()
+    match rng.below(30) {
+      0 => room.leave(edit mail, someone, now())
+      1..=3 => {
+        room.look(edit mail, client, now())
+        expect room.play(edit mail, client, :both(10, 10), now()) fails _
+        if someone != client {
+          expect room.pass(edit mail, someone, now()) fails :not_your_turn
+        }
+      }
+      4..=6 => {
+        _ = tasks.sleep(60s)
+        if room.expire_turn(edit mail, now()) is some(absent) {
+          room.leave(edit mail, absent, now())
+        }
+      }
+      7..=14 => room.step(edit mail)
+      else => {
+        _ = tasks.sleep(1s)
+        room.pass(edit mail, client, now())
+        if is_unseen {
+          expect mail.letters() == [(client, new_road)] and room.standing() == before
+          is_unseen = false
+        } else {
+          expect mail.for_client(client).starts_with("passed: {seat.name}\n")
+        }
+      }
+    }
+
+    // The rule is followed from what the player reads.
+    heard = mail.for_client(client)
+    if room.standing().0 != before.0 or heard.contains("played: ") {
+      is_unseen = heard.starts_with("passed: {seat.name}") and heard.contains("turn: {seat.name},")
+      expect not is_unseen or heard.contains("dropped: ")
+    }
+
+    if room.race is not none and room.on_turn().name != seat.name { is_unseen = false }
+  }
+}
