@@ -44,6 +44,9 @@ These hold at every table, with computers or without.
 - Everyone is told when the server passes for a player with no shift, and how many cards each holds.
 - A turn that runs out is a pass. Missing two of your turns in a row costs you your seat, but not
   your connection. Refused plays and `look` don't restart the timer.
+- The first `pass` on a new road is refused, as README.md says, unless another person or a computer had a
+  turn in between, even one that they left in. A refused play, `look`, talk or someone else's leaving
+  neither uses up that refusal nor renews it.
 - Leaving, hanging up or losing your seat takes you out of the game for good, and ranks you below all
   who stay longer. If your hand was already empty, you keep your place.
 - If the only player who hasn't passed leaves, the chain drops, and the last to pass still leads.

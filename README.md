@@ -24,6 +24,9 @@ who could search those seeds would learn every hand.
 - You may shift again after a pass. If you have no legal shift, the server passes for you.
 - When everyone still racing has passed in a row, the chain drops. The next of the twelve road cards
   sets the slope and the gear, and whoever passed last leads. You can always see which road is next.
+- If your pass, or your running out of time, brings the turn straight back to you, you're on a new road.
+  Your first `pass` there is refused, in case it was late or doubled, and your next is taken. A legal
+  shift is always taken at once, so a late one may be played on the new road.
 - Players rank in the order that their hands empty, and the game ends when one is left.
 
 The largest and smallest sprockets are the hardest to shed, so play them when you can.
@@ -99,7 +102,7 @@ type and telling you the outcome are mostly just tested, as the next section say
 - The lobby and each table agree on who sits there.
 - Everyone who is still racing has a seat. A running game always has a deadline, and is waiting for a
   player who has a shift.
-- A deal, a play or a pass gives the next player a whole turn, which for a computer is one second, and
+- A deal, a play or a pass that's taken gives the next player a whole turn, which for a computer is one second, and
   so does leaving in your own turn. A refused move doesn't shift the deadline, and nor does anyone
   else's leaving.
 - A missed turn counts against that player alone. The first is a pass, and at the second the table asks
@@ -107,6 +110,9 @@ type and telling you the outcome are mostly just tested, as the next section say
   everyone's.
 - Joining, `bot`, `unbot`, starting, playing and passing are refused exactly when they have to be, for
   a true reason.
+- A pass in your turn is refused exactly when it's your first since your own pass or late turn brought the
+  turn straight back. Only you are told, and no hand, gear, turn, deadline or missed turn changes. Of
+  two passes in a row from you, one at most is taken.
 - No command or late turn makes a table panic, as long as the client sits there, or for a join, doesn't
   yet. That condition is checked on every call.
 

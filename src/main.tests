@@ -232,12 +232,18 @@ test "a turn runs out while its player's task is stuck writing to them" with sce
   })
 }
 
+// Sends a move, and sends it again if it's a pass on a new road.
+fn insist(connection: Str, move: Str) -> Text {
+  heard = send(connection, move)
+  if heard == new_road { send(connection, move) } else { heard }
+}
+
 // Starts a game in which the others only pass, and plays it until ann's hand is empty.
 fn let_ann_finish() {
   var heard: [Text; 3] = [send("ann", "start\n"), receive("bob"), receive("cy")]
   while not heard[0].contains("finished: ann") {
     at = heard.find_where(text => text.contains("go: ")) else panic("it's someone's turn")
-    heard[at] = send(trio[at], if at == 0 { "{first_shift(heard[0])}\n" } else { "pass\n" })
+    heard[at] = insist(trio[at], if at == 0 { "{first_shift(heard[0])}\n" } else { "pass\n" })
     for other in 0..3 {
       if other != at { heard[other] = receive(trio[other]) }
     }
@@ -276,7 +282,7 @@ test "a client that passes too fast is slowed down, and loses none of its lines"
     var most = 0
     for at, name in trio {
       text = heard[at].utf8_lossy()
-      passes = text.count("passed: {name}\n")
+      passes = text.count("passed: {name}\n") + text.count(new_road)
       expect passes + text.count("refused: it isn't your turn\n") == 600
       most = max(most, passes)
     }
@@ -718,7 +724,7 @@ fn let_ann_finish_before_a_computer() -> Int {
     var asked = write_bytes("bob", "", 50ms).bytes().utf8_lossy()
     while asked.contains("go: ") {
       passed_at = checkpoint().at
-      asked = send("bob", "pass\n")
+      asked = insist("bob", "pass\n")
       if story.contains("finished: ann") and asked.contains("turn: bot") { return passed_at }
     }
   }

@@ -33,8 +33,13 @@ data Seat { client: ClientId?, name: Name, missed_turns: Size = 0 }
 
 fn Seat.is_computer(self) -> Bool { @client is none }
 
-// A game that is under way, and the deadline of its current turn.
-data Race { game: Game, turn_ends: MonotonicTime }
+// A game that is under way, and its current turn.
+data Race {
+  game: Game,
+  turn_ends: MonotonicTime,
+  // The next pass may have been meant for the last road, so it's refused.
+  doubts_pass: Bool = false,
+}
 
 spec fn has_seats(seats: [Seat], riding: Game) -> Bool {
   every name: Name {
@@ -101,6 +106,8 @@ spec fn Room.waits_for_computer(self) -> Bool {
   @race is some(race)
     and @seats.any(seat => seat.is_computer() and seat.name == race.game.on_turn())
 }
+
+spec fn Room.doubts_pass(self) -> Bool { @race is some(race) and race.doubts_pass }
 
 // Whether a game is under way, and this client sits in the seat whose turn it is.
 spec fn Room.waits_for(self, client: ClientId) -> Bool {
@@ -271,7 +278,7 @@ pub fn Room.leave(edit self, edit mail: Mail, client: ClientId, now: MonotonicTi
   spec is_last_person = (old @seats).all(seat => seat.is_computer() or seat.client == client)
   claim if is_last_person { @is_empty() and @race is none }
   claim is_last_person or @seats == (old @seats).filter(seat => seat.client != client)
-  claim if (old self).waits_for(client) { @has_fresh_turn(now) }
+  claim if (old self).waits_for(client) { @has_fresh_turn(now) and not @doubts_pass() }
   spec leaver = (old @seats)[(old self).seat_of(client)].name
   claim is_last_person
     or @held_game()
@@ -279,7 +286,9 @@ pub fn Room.leave(edit self, edit mail: Mail, client: ClientId, now: MonotonicTi
 
   // Anyone else's leaving neither takes the turn from its player nor changes their deadline.
   claim if old @race is some(was) and @race is some(race) and not (old self).waits_for(client) {
-    race.game.on_turn() == was.game.on_turn() and race.turn_ends == was.turn_ends
+    race.game.on_turn() == was.game.on_turn()
+      and race.turn_ends == was.turn_ends
+      and race.doubts_pass == was.doubts_pass
   }
 
   at = @seat_of(client)
@@ -289,14 +298,14 @@ pub fn Room.leave(edit self, edit mail: Mail, client: ClientId, now: MonotonicTi
   @seats.remove(at)
   if @seats.all(seat => seat.is_computer()) { return @seats.clear() }
   @announce(edit mail, @roll_call())
-  Race { game: before, turn_ends } = race else return
+  Race { game: before, turn_ends, doubts_pass } = race else return
 
   var after = copy before
   has_dropped = after.is_racing(name) and after.abandon(name)
   if not has_person_racing(@seats, after) { return @advance(edit mail, after, now) }
   if has_dropped { @announce(edit mail, words.dropped_chain(after.route())) }
   if before.on_turn() == name or after.is_over() { return @advance(edit mail, after, now) }
-  @race = Race { game: after, turn_ends }
+  @race = Race { game: after, turn_ends, doubts_pass }
 }
 
 fn Room.running(self) -> read Game fails Refusal { (@race else fail Refusal.no_game).game }
@@ -338,7 +347,10 @@ pub fn Room.start(edit self, edit mail: Mail, seed: Int, now: MonotonicTime) fai
   claim never panics
   claim terminates
   claim succeeds == (old @race is none and old @seats.size >= 3)
-  claim if succeeds { @race is not none and @has_fresh_turn(now) }
+  claim if succeeds {
+    @race is not none and @has_fresh_turn(now) and not @doubts_pass()
+  }
+
   claim if succeeds {
     @seats == (old @seats).map(seat => Seat { ..seat, missed_turns: 0 })
   }
@@ -374,6 +386,7 @@ pub fn Room.play(edit self, edit mail: Mail, client: ClientId, shift: Shift, now
       and (old self).waits_for(client)
       and race.game.allows(race.game.on_turn(), shift))
   claim if succeeds { @has_fresh_turn(now) and @has_forgiven(old @seats, client) }
+  claim if succeeds { not @doubts_pass() }
   claim if fails { identical(self, old self) and mail == old mail }
   claim if fails Refusal(reason) { reason is :no_game and @race is none }
 
@@ -426,19 +439,36 @@ fn Room.play_for(edit self, edit mail: Mail, name: Name, shift: Shift, now: Mono
   @advance(edit mail, after, now)
 }
 
+// A pass that's in doubt is refused by mail and not by failing, since the table has to remember it.
 pub fn Room.pass(edit self, edit mail: Mail, client: ClientId, now: MonotonicTime) {
   require @has_client(client)
   claim never panics
   claim terminates
   claim succeeds == (old self).waits_for(client)
-  claim if succeeds and old @race is some(was) { @held_game() == after_pass(@seats, was.game) }
-  claim if succeeds { @has_fresh_turn(now) and @has_forgiven(old @seats, client) }
+  claim if succeeds and old @race is some(was) {
+    if was.doubts_pass {
+      identical(self, Room { ..old self, race: Race { ..was, doubts_pass: false } })
+        and mail.has_gained(old mail, client, words.doubted_pass)
+    } else {
+      @held_game() == after_pass(@seats, was.game)
+        and @has_fresh_turn(now)
+        and @has_forgiven(old @seats, client)
+        and @doubts_pass() == @waits_for(client)
+    }
+  }
+
   claim if fails { identical(self, old self) and mail == old mail }
   claim if fails Refusal(reason) { reason is :no_game and @race is none }
   claim if fails game.Refusal(reason) { reason is :not_your_turn and @race is not none }
 
   at = @seat_of(client)
-  @pass_for(edit mail, @seats[at].name, "", now)
+  name = @seats[at].name
+  if edit @race is some(race) and race.doubts_pass and race.game.on_turn() == name {
+    race.doubts_pass = false
+    return mail.tell(client, words.doubted_pass)
+  }
+
+  @pass_for(edit mail, name, "", now)
   @seats[at].missed_turns = 0
 }
 
@@ -465,6 +495,7 @@ fn Room.pass_for(edit self, edit mail: Mail, name: Name, why: Str, now: Monotoni
   @announce(edit mail, "passed: {name}{why}")
   if has_dropped { @announce(edit mail, words.dropped_chain(after.route())) }
   @advance(edit mail, after, now)
+  if edit @race is some(race) { race.doubts_pass = race.game.on_turn() == name }
 }
 
 pub fn Room.is_overdue(self, now: MonotonicTime) -> Bool {
@@ -496,7 +527,7 @@ pub fn Room.expire_turn(edit self, edit mail: Mail, now: MonotonicTime) -> Clien
   }
 
   claim if is_late and is_computer {
-    result is none and @seats == old @seats and @has_fresh_turn(now)
+    result is none and @seats == old @seats and @has_fresh_turn(now) and not @doubts_pass()
   }
 
   // A person's late turn is always counted, and only against them.
@@ -505,7 +536,10 @@ pub fn Room.expire_turn(edit self, edit mail: Mail, now: MonotonicTime) -> Clien
       if not (seat.client is some(sitter) and (old self).waits_for(sitter)) {
         @seats[at] == seat
       } else if seat.missed_turns == 0 {
-        result is none and @seats[at] == Seat { ..seat, missed_turns: 1 } and @has_fresh_turn(now)
+        result is none
+          and @seats[at] == Seat { ..seat, missed_turns: 1 }
+          and @has_fresh_turn(now)
+          and @doubts_pass() == (seat.client is some(sitter) and @waits_for(sitter))
       } else {
         result == seat.client and identical(self, old self)
       }
@@ -538,7 +572,7 @@ pub fn Room.expire_turn(edit self, edit mail: Mail, now: MonotonicTime) -> Clien
 // still racing, they finish at once.
 fn Room.advance(edit self, edit mail: Mail, take next: Game, now: MonotonicTime) {
   proved require has_seats(@seats, next)
-  claim @held_game() == settled(@seats, old next) and @has_fresh_turn(now)
+  claim @held_game() == settled(@seats, old next) and @has_fresh_turn(now) and not @doubts_pass()
   claim before Game.play_out(rest) { rest.is_over() or not has_person_racing(old @seats, rest) }
   claim never panics
 
@@ -568,7 +602,7 @@ pub fn Room.look(self, edit mail: Mail, client: ClientId, now: MonotonicTime) {
   claim never panics
 
   mail.tell(client, @roll_call())
-  Race { game: shown, turn_ends } = @race else return
+  Race { game: shown, turn_ends, .. } = @race else return
   at = @seat_of(client)
   name = @seats[at].name
   mail.tell(client, words.route(shown.route()))

@@ -173,7 +173,7 @@ test "only missed turns in a row cost a seat" {
   expect room.run_out() is none  // ann
   expect room.run_out() is none  // bob
   expect room.run_out() is none  // cy, who then leads on the next road
-  room.pass(edit mail, 2, now())
+  for _ in 0..2 { room.pass(edit mail, 2, now()) }
   room.play(edit mail, 0, :front(24), now())
   expect room.run_out() == 1
   room.leave(edit mail, 1, now())

@@ -20,6 +20,8 @@ pub const help: Text = """
   help:   leave, quit         leave the table, or the server
   """
 
+pub const doubted_pass = "refused: this is a new road. Type pass again if you mean it"
+
 pub fn ratio(shown: Gear) -> Text { "{shown.front}/{shown.rear} ({shown.decimal()})" }
 
 // A shift as it's typed.

@@ -11,7 +11,7 @@ import random
 import time
 from collections import Counter
 
-from play import PORT, RATIOS, Player, Referee, cards_of, shifted, with_server
+from play import NEW_ROAD, PORT, RATIOS, Player, Referee, cards_of, shifted, with_server
 
 TABLES = int(os.environ.get("TABLES", 40))
 
@@ -70,6 +70,8 @@ async def ride(number, computers):
         elif kind == "go":
             moves.append(random.choice(shifts) if held > 2 else "pass")
             ann.say(moves[-1])
+        elif story[-1] == NEW_ROAD:
+            ann.say("pass")
 
     await ann.quit()
     return story, moves
@@ -91,6 +93,8 @@ async def judge(story, moves):
     while len(referee.racing()) > 1:
         shifts = await referee.open_turn()
         move = moves.pop(0) if referee.turn is ann else best(shifts, referee.gear, referee.slope)
+        if move == "pass" and referee.passer is ann:
+            await ann.hear(NEW_ROAD)
         await (referee.passes() if move == "pass" else referee.plays(move))
 
     for place, player in enumerate(referee.finished + [ann], 1):

@@ -17,6 +17,7 @@ from fractions import Fraction
 PORT = int(os.environ["PORT"])
 TABLES = int(os.environ.get("TABLES", 100))
 SIZES = range(10, 33, 2)
+NEW_ROAD = "refused: this is a new road. Type pass again if you mean it"
 
 # Each shift as it's typed, with the cards that it puts on the front and the rear.
 SHIFTS = {f"front {f}": (f, None) for f in SIZES}
@@ -99,6 +100,7 @@ class Referee:
         self.seats = []
         self.ring = []  # the order of play, which never changes
         self.turn = None  # a player
+        self.passer = None  # whoever made the last choice, if it was to pass or to run out of time
         self.passed, self.finished, self.left = [], [], []  # each from the earliest
         self.deck, self.roads_ridden = [], 0
         self.slope = self.gear = self.road_line = None
@@ -181,12 +183,14 @@ class Referee:
     async def passes(self, why=""):
         await self.all_hear(f"passed: {self.turn.name}{why}")
         self.passed.append(self.turn)
+        if why != ", who has no shift":
+            self.passer = self.turn
         if not await self.drop_chain_if_due():
             self.move_turn_on()
 
     async def plays(self, shift):
         player = self.turn
-        self.gear, self.passed = shifted(self.gear, shift), []
+        self.gear, self.passed, self.passer = shifted(self.gear, shift), [], None
         player.hand -= cards_of(shift)
         await self.all_hear(f"played: {player.name}, {shift}, for {ratio(self.gear)}")
         if not player.hand:
@@ -201,6 +205,8 @@ class Referee:
             seen["finisher left"] += 1
             return
         self.left.append(player)
+        if player is self.turn:
+            self.passer = None
         if await self.drop_chain_if_due():
             seen["leaver dropped the chain"] += 1
         elif player is self.turn:
@@ -251,6 +257,10 @@ class Referee:
         player.say(f"{wrong}\n{move}")
         reason = await player.read("refused: ")
         assert reason in objections(wrong, player.hand, self.gear, self.slope), (wrong, reason)
+        if move == "pass" and self.passer is player:
+            seen["passed again on a new road"] += 1
+            await player.hear(NEW_ROAD)
+            player.say("pass")
         player.missed = 0
         await (self.passes() if move == "pass" else self.plays(move))
 
@@ -350,4 +360,4 @@ if __name__ == "__main__":
     with_server(PORT, [], play_under_load)
     with_server(PORT + 1, ["--turn-seconds", "4"], play_against_the_clock)
     print(dict(seen))
-    assert len(seen) == 8, "one of the rarer events never came up"
+    assert len(seen) == 9, "one of the rarer events never came up"
