@@ -12,6 +12,12 @@ fn with_hands(hands: [List<Teeth>]) -> Game {
   }
 }
 
+// A game in which these riders hold these hands, at the start of the first road.
+pub fn rigged(names: [Name], hands: [List<Teeth>], take roads: List<Road>) -> Game {
+  racing = List.filled_by(hands.size, at => Rider { name: names[at], hand: Hand(hands[at]) })
+  Game { racing, finished: names[hands.size..], gear: roads[0].start(), roads }
+}
+
 test "six players share out the whole deck" (seed: Int) {
   game = deal(everyone, seed)
   expect game.ranking().sorted() == everyone

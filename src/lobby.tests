@@ -1,4 +1,7 @@
 import random
+import ./game
+import ./gear { Teeth }
+import ./road { Road }
 
 test "an outbox stops growing at its limit, and says why" {
   var state = Lobby { turn_time: 60s }, tx = Tx.for_test()
@@ -97,4 +100,62 @@ test "whatever clients do, their seats agree, news stays at its table, and silen
   for _ in 0..11 { state.run_out_turns(edit tx) }
   state.expect_seats_to_agree()
   expect not state.rooms.any((_, each) => each.is_overdue(Clock.monotonic() + 24h))
+}
+
+// Has riders with the longest names pass as soon as they're let, beside a player who has finished
+// if there's room. They sleep through a share of their turns, but never two in a row.
+fn flood_with_passes(hands: [List<Teeth>], roads: [Road], turn_time: Duration, nap_percent: Int) {
+  var state = Lobby { turn_time }, tx = Tx.for_test(), mail = Mail(), rng = random.new(1)
+  names: List<Name> = List.filled_by(min(hands.size + 1, 6), at => "p{at}".pad_end(16, 'x'))
+  for name in names { state.run(edit tx, state.connect(), :join(name, "main")) }
+  for client in 0..names.size { _ = state.take_outbox(client) }
+  room.rig(edit state.rooms.at_to_edit("main"), edit mail, game.rigged(names, hands, roads))
+  state.deliver(edit tx, mail)
+
+  var excess = List.filled(names.size, 0)  // the bytes that each was sent beyond 4 KB a second
+  var napped = List.filled(names.size, false), on_turn = 0, passes = 0
+  for _ in 0..1200 {
+    for client, name in names {
+      heard = state.take_outbox(client).text
+      excess[client] = max(excess[client] - 40, 0) + heard.size
+      expect excess[client] <= 24_000
+      expect napped[client] or not heard.contains("{name}, who ran out of time")
+      passes += heard.count("passed: {name}\n") + heard.count("{name}, who ran out of time")
+      if heard.contains("go: ") {
+        on_turn = client
+        napped[client] = not napped[client] and rng.below(100) < nap_percent
+      }
+    }
+
+    _ = tasks.sleep(10ms)
+    if napped[on_turn] or state.rooms.at("main").is_overdue(Clock.monotonic()) {
+      state.expire_turn(edit tx, "main", Clock.monotonic())
+    } else {
+      state.run(edit tx, on_turn, :pass) catch _ {}  // It's tried again.
+    }
+  }
+
+  expect passes >= 12
+}
+
+test "riders who each hold one 32 send nobody over 24 KB and 4 KB a second" {
+  hands: List<List<Teeth>> = List.filled(each(2, 5), [32])
+
+  // The two roads that a 32 opens come together, so that one pass runs through the other ten.
+  roads = Road.all.sorted_by(road => road.opens_with(32))
+  (turn_time, nap_percent) = each((60s, 0), (1s, 0), (1s, 30))
+  flood_with_passes(hands, roads, turn_time, nap_percent)
+}
+
+type Cards = List<Teeth> where 1 <= it.size <= 10
+type Hands = List<Cards> where 2 <= it.size <= 6
+
+test "whatever the hands, passing sends nobody over 24 KB and 4 KB a second, and costs no turn" (
+  hands: Hands,
+  seed: Int,
+) {
+  var roads = copy Road.all[..], rng = random.new(seed)
+  rng.shuffle(edit roads)
+  (turn_time, nap_percent) = [(60s, 0), (1s, 0), (1s, 10)][rng.below(3)]
+  flood_with_passes(hands.map(cards => cards.sorted()), roads, turn_time, nap_percent)
 }

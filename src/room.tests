@@ -22,6 +22,11 @@ fn started(edit mail: Mail, players: Int, seed: Int, computers: Int = 0) -> Room
   room
 }
 
+// Goes on with this game, in place of a deal.
+pub fn rig(edit room: Room, edit mail: Mail, take rigged: Game) {
+  room.advance(edit mail, rigged, now())
+}
+
 // Seed 1 deals three players a game that ann leads, uphill from 24/14.
 fn three_started() -> Room {
   var mail = Mail()
