@@ -26,6 +26,8 @@ These hold at every table, with computers or without.
     their own name.
 12. Talking changes no hand, gear, turn or deadline.
 13. A line that's too long costs me nothing, and no part of it is obeyed.
+14. Others can't get me disconnected by passing, if I read 8 KB a second. Whatever the hands, passing
+    sends me at most 24 KB at once and then 4 KB a second.
 
 ## Other rules that a player would notice
 - A dropped chain is what ends a road: everyone who is still racing has passed in a row. It's never a
@@ -52,7 +54,10 @@ These hold at every table, with computers or without.
 - If the only player who hasn't passed leaves, the chain drops, and the last to pass still leads.
 - Nobody can join a table during a game. Players stay seated afterwards, and anyone may start another.
 - A table takes 30 joins at once, and after that two a second. Any more are refused.
-- After 50 passes in quick succession, a client is slowed to five a second. None is refused for that.
+- A pass waits while passing has sent any person at the table over 16 KB beyond 4 KB a second. That counts
+  all that a pass or a late turn leads to, such as the passes that the server makes, and the next prompt.
+  The wait is about a second at most, and never runs into the last half second of the turn. The passer
+  still gets their news, and their next line waits too. No pass is refused for this.
 - Names of players and tables are 1 to 16 ASCII letters or digits, and case is ignored. A player's
   name only has to be unique at their table. Anyone who knows a table's name may join it.
 - A mistyped command is refused, and a blank line is ignored. The connection is closed after ten

@@ -27,6 +27,7 @@ who could search those seeds would learn every hand.
 - If your pass, or your running out of time, brings the turn straight back to you, you're on a new road.
   Your first `pass` there is refused, in case it was late or doubled, and your next is taken. A legal
   shift is always taken at once, so a late one may be played on the new road.
+- Riders who pass far faster than anyone types are slowed down, and not refused.
 - Players rank in the order that their hands empty, and the game ends when one is left.
 
 The largest and smallest sprockets are the hardest to shed, so play them when you can.
@@ -161,6 +162,7 @@ how hard the seed is to work out from the cards.
 - That a computer plays within two seconds by a real clock, that it takes the first free name, and that
   its rule never leaves a tie. The last is tried for every gear and pair of shifts.
 - That others can't flood a player with news, and the limits on joins, passes and talk that see to it.
+  That includes that a slowed pass costs no turn, and that ordinary play isn't slowed.
 - That a line of over 256 bytes is refused once, that none of it is obeyed, and that it isn't kept.
 - Hang-ups, idle clients, clients that don't read, and players who act at the same time.
 
@@ -168,4 +170,5 @@ test/play.py plays 100 games at once against the built server, with players who 
 up, and then eight in which one runs out of time. Its referee keeps its own game, and checks every
 line that each player is sent. test/computers.py has it check 40 games against computers, and times
 each of their plays. test/talk.py floods tables with the longest talk, and bounds what a player is sent.
-test/long_line.py sends a line of 500 MB, while others talk.
+test/long_line.py sends a line of 500 MB, while others talk. test/passes.py has riders who each hold one
+32 pass as fast as they can, and bounds what each player is sent.

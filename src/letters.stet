@@ -10,6 +10,10 @@ pub fn Mail.new() -> Mail { Mail {} }
 
 pub fn Mail.letters(self) -> [(ClientId, Text)] { @written }
 
+pub fn Mail.sizes(self) -> List<(ClientId, Size)> {
+  @written.map(letter => (letter.0, letter.1.size))
+}
+
 pub fn Mail.tell(edit self, client: ClientId, text: Str) { @written.push((client, "{text}\n")) }
 
 // Whether this is the earlier mail and one more letter, with this text for this client.

@@ -11,14 +11,28 @@ pub const max_outbox_size = 32 << 10  // A client that falls further behind is d
 const too_far_behind = "bye: you fell too far behind\n"
 const output_added = tasks.Notify.new()
 
+// Riders can pass to each other for ever, and one pass can be followed by 4 KB of passes that the
+// server makes. So a pass waits while a line of 4 KB a second would be 16 KB behind with such news.
+const pass_news_time_per_byte = 250us
+const max_pass_news_lag = 4s
+const turn_time_kept = 500ms  // It never waits into the end of its turn, which could cost a seat.
+
 pub shared port Shared = SharedState<Lobby>
 
 pub type Refusal = already_seated | not_seated
 
+// A pass that has to be tried again later. It isn't refused.
+pub data TooSoon { until: MonotonicTime }
+
 // What a client has yet to be sent. If `is_last` is set, its connection ends after that.
 pub data Outbox { text: Text = "", is_last: Bool = false }
 
-data Client { room: Name? = none, outbox: Outbox = Outbox {} }
+data Client {
+  room: Name? = none,
+  outbox: Outbox = Outbox {},
+  // when that slow line would have brought them all their news of passes
+  caught_up_at: MonotonicTime = MonotonicTime.distant_past(),
+}
 
 // A table lasts only while a person sits at it, so the listener's limit on connections bounds both.
 pub type Lobby {
@@ -180,7 +194,11 @@ pub fn Lobby.run(edit self, edit tx: Tx, client: ClientId, command: Command) {
     :unbot => @room_of(client).remove_computer(edit mail)
     :start => @room_of(client).start(edit mail, seed: Random.below(Int.max_value()), now)
     :play(shift) => @room_of(client).play(edit mail, client, shift, now)
-    :pass => @room_of(client).pass(edit mail, client, now)
+    :pass => {
+      if @pass_held_until(client) is some(until) and now < until { fail TooSoon { until } }
+      @room_of(client).pass(edit mail, client, now)
+      @count_pass_news(mail, now)
+    }
     :look => @room_of(client).look(edit mail, client, now)
     :say(remark) => @room_of(client).say(edit mail, client, remark)
     :leave => {
@@ -193,6 +211,21 @@ pub fn Lobby.run(edit self, edit tx: Tx, client: ClientId, command: Command) {
 
   @deliver(edit tx, mail)
   if command is :quit { @clients.at_to_edit(client).outbox.is_last = true }
+}
+
+// This is none out of turn, when a pass is refused at once.
+fn Lobby.pass_held_until(self, client: ClientId) -> MonotonicTime? {
+  seating = @rooms.at(try @clients.at(client).room)
+  turn_ends = try seating.deadline_of(client)
+  caught_up_at = try seating.people().map(person => @clients.at(person).caught_up_at).max()
+  min(caught_up_at - max_pass_news_lag, turn_ends - turn_time_kept)
+}
+
+fn Lobby.count_pass_news(edit self, mail: Mail, now: MonotonicTime) {
+  for (client, size) in mail.sizes() {
+    edit reader = @clients.at_to_edit(client)
+    reader.caught_up_at = max(reader.caught_up_at, now) + pass_news_time_per_byte * size
+  }
 }
 
 pub fn Lobby.try_fast_talk(edit self, client: ClientId, size: Int) -> Bool {
@@ -211,6 +244,7 @@ fn Lobby.expire_turn(edit self, edit tx: Tx, name: Name, now: MonotonicTime) {
   edit overdue = @rooms.get_to_edit(name) else return  // Everyone may have left since it was found.
   var mail = Mail()
   if overdue.expire_turn(edit mail, now) is some(absent) { @unseat(edit mail, absent) }
+  @count_pass_news(mail, now)  // A late turn is a pass too, though it can't be made to wait.
   @deliver(edit tx, mail)
 }
 

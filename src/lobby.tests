@@ -159,3 +159,33 @@ test "whatever the hands, passing sends nobody over 24 KB and 4 KB a second, and
   (turn_time, nap_percent) = [(60s, 0), (1s, 0), (1s, 10)][rng.below(3)]
   flood_with_passes(hands.map(cards => cards.sorted()), roads, turn_time, nap_percent)
 }
+
+type Players = Int where 3 <= it <= 6
+
+test "ordinary play isn't slowed, even at five moves a second with half of them passes" (
+  players: Players,
+  seed: Int,
+) {
+  var state = Lobby { turn_time: 60s }, tx = Tx.for_test(), rng = random.new(seed)
+  for at in 0..players {
+    state.run(edit tx, state.connect(), :join("p{at}".pad_end(16, 'x'), "main"))
+  }
+
+  state.run(edit tx, 0, :start)
+  loop {
+    heard = List.filled_by(players, client => state.take_outbox(client).text)
+    client = heard.find_where(text => text.contains("go: ")) else break
+    shifts = heard[client].lines().filter_map(line => Text(try line.strip_prefix("shift: ")))
+    _ = tasks.sleep(200ms)
+    if rng.below(2) == 0 {
+      state.run(edit tx, client, command.parse(shifts[0].cut_text("  ").0))
+    } else {
+      state.run(edit tx, client, :pass)
+      if state.clients.at(client).outbox.text.starts_with("refused: ") {
+        state.run(edit tx, client, :pass)
+      }
+    }
+  }
+
+  expect not state.rooms.at("main").is_overdue(Clock.monotonic() + 24h)  // The game is over.
+}

@@ -27,6 +27,9 @@ claim never uses Game.play_out except [Room.advance]
 // A letter is only read to put it in the outbox that it's addressed to.
 claim never uses Mail.letters except [Lobby.deliver]
 
+// Even its size depends on a hand, so that's only read to slow passes down.
+claim never uses Mail.sizes except [Lobby.count_pass_news]
+
 type TurnSeconds = Int where 1 <= it <= 86_400
 
 data Options is cli.Cli {

@@ -278,17 +278,18 @@ test "a client that passes too fast is slowed down, and loses none of its lines"
       write_bytes_until(name, lines, 2m, reply => reply.bytes().contains("help: ")).bytes()
     })
 
-    seconds = (checkpoint().at - since.at).ceil_div(1000)
+    // While one waits, the others use up their passes out of turn.
     var most = 0
     for at, name in trio {
-      text = heard[at].utf8_lossy()
-      passes = text.count("passed: {name}\n") + text.count(new_road)
+      text = heard[at].utf8_lossy().cut_text("help: ").0
+      news = text.replace("refused: it isn't your turn\n", "")
+      passes = news.count("passed: {name}\n") + news.count(new_road)
       expect passes + text.count("refused: it isn't your turn\n") == 600
-      most = max(most, passes)
+      expect news.size <= 24_000 + 4 * (checkpoint().at - since.at)
+      most = max(most, news.size)
     }
 
-    // While one waits, the others use up their passes out of turn.
-    expect 50 < most <= 50 + 5 * seconds
+    expect most > 16_000
   })
 }
 

@@ -94,6 +94,14 @@ pub fn Room.is_empty(self) -> Bool { @seats.is_empty() }
 
 pub fn Room.has_client(self, client: ClientId) -> Bool { @seats.any(seat => seat.client == client) }
 
+pub fn Room.people(self) -> List<ClientId> { @seats.filter_map(seat => seat.client) }
+
+// When this client's turn ends, or none if it isn't their turn.
+pub fn Room.deadline_of(self, client: ClientId) -> MonotonicTime? {
+  race = try @race
+  if @seats[@seat_on_turn(race.game)].client == client { race.turn_ends } else { none }
+}
+
 // Whether the player whose turn it is, if there is one, has a whole turn from now. A computer's
 // lasts a second.
 spec fn Room.has_fresh_turn(self, now: MonotonicTime) -> Bool {

@@ -1,7 +1,6 @@
 // Handles one connection. Replies and news both go through the client's outbox, so they stay in
 // order, and a slow client delays nobody else.
 import net
-import rate_limit { Bucket, BucketLimit }
 import shared_state
 import tasks
 import server/listener
@@ -14,7 +13,6 @@ import ./words
 
 const max_line_size = 256
 const max_time_unseated = 10m
-const pass_limit = BucketLimit { n: 5, per: 1s, burst: 50 }
 const talk_time_per_byte = 2ms  // Nobody types that fast.
 const said_line_overhead = 25   // the most bytes that a `said:` line adds to a remark
 const welcome = "welcome: this is One Gear Higher. Type join NAME, or help"
@@ -46,8 +44,8 @@ pub fn handle_connection(edit connection: listener.Connection) {
   // The listener's timeout counts from the last input, which may be long before a seat was lost.
   connection.idle_timeout = forever
   var deadline: MonotonicTime? = none  // for the next line
-  var passes_left = Bucket.full(pass_limit, Clock.monotonic())
   var ready_at = Clock.monotonic()  // No line is read before this.
+  var held_pass: List<u8>? = none  // a line to run again then
   var is_too_long = false  // whether the line that's arriving has been refused for its length
   loop {
     outbox = shared_state.change(Shared, (state, _) => state.take_outbox(session.client))
@@ -62,23 +60,17 @@ pub fn handle_connection(edit connection: listener.Connection) {
       continue
     }
 
-    arrived = read_line_or_news(edit connection, session.client, deadline) catch :too_long {
-      if not is_too_long {
-        tell(session.client, "refused: that line is over {max_line_size} bytes")
-      }
-
-      is_too_long = true
-
-      // `skip_line` would hold up the news. This leaves the line's end to be read, and ignored.
-      connection.skip(connection.buffered().find_or_end('\n'))
+    line = held_pass.take()
+      else read_line_or_news(edit connection, session.client, deadline, edit is_too_long)
+      else continue
+    deadline = none
+    if line.trim().is_empty() { continue }
+    done = run_line(session.client, line) catch lobby.TooSoon { until } {
+      held_pass = line
+      ready_at = until
       continue
     }
 
-    line = arrived else continue
-    deadline = none
-    if replace(edit is_too_long, false) or line.trim().is_empty() { continue }
-    done = run_line(session.client, line)
-    if done is some(:pass) { pace_passes(edit connection, edit passes_left) }
     ready_at = match done {
       some(:say(remark)) => pace_talk(session.client, remark, ready_at)
       else => Clock.monotonic()
@@ -98,31 +90,37 @@ fn wait_for_news(edit connection: listener.Connection, client: ClientId, until: 
   )
 }
 
-// Returns none if there's something to send before a whole line has arrived.
+// Returns none if there's something to send before a whole line has arrived. A line that's too long
+// is refused and thrown away as it arrives, and is returned as a blank one when it ends.
 fn read_line_or_news(
   edit connection: listener.Connection,
   client: ClientId,
   deadline: MonotonicTime?,
+  edit is_too_long: Bool,
 ) -> List<u8>? {
   time_left = deadline.map(at => at - Clock.monotonic()) else forever
   if time_left <= 0s { fail listener.EndReason.idle }
   connection.mark_idle()
-  tasks.limit_waits(time_left, () => {
+  arrived = tasks.limit_waits(time_left, () => {
     connection.read_line_or(
       max_line_size,
       lobby.output_signal(client),
       () => shared_state.read(Shared, state => state.has_output(client)),
     )
-  })
-}
+  }) catch :too_long {
+    if not is_too_long {
+      tell(client, "refused: that line is over {max_line_size} bytes")
+    }
 
-// Riders can pass to each other for ever, and at full speed that would fill the outbox of a player
-// who has finished. So a client that passes too fast is slowed down.
-fn pace_passes(edit connection: listener.Connection, edit passes_left: Bucket) {
-  while passes_left.try_take(pass_limit, Clock.monotonic()) is :wait(delay) {
-    connection.flush()
-    if tasks.sleep(delay) is not :woke { return }
+    is_too_long = true
+
+    // `skip_line` would hold up the news, so this leaves the line's end for a later read.
+    connection.skip(connection.buffered().find_or_end('\n'))
+    return none
   }
+
+  line = try arrived
+  if replace(edit is_too_long, false) { some([]) } else { line }
 }
 
 // Everyone at a table hears a remark, so at full speed talk would fill their outboxes. This returns
@@ -138,7 +136,7 @@ fn pace_talk(client: ClientId, remark: Remark, previous_line: MonotonicTime) -> 
 }
 
 // Returns the command, unless it was refused. A mistake doesn't close the connection, since a typo
-// shouldn't cost anyone the game.
+// shouldn't cost anyone the game. It fails only for a pass that has to wait.
 fn run_line(client: ClientId, line: [u8]) -> Command? {
   {
     wanted = command.parse(line)
@@ -149,6 +147,7 @@ fn run_line(client: ClientId, line: [u8]) -> Command? {
       command.Mistake(mistake) => mistake.explain()
       game.Refusal(refusal) => words.refusal(refusal)
       lobby.Refusal(refusal) => refusal.explain()
+      lobby.TooSoon(held) => fail held
       room.Refusal(refusal) => refusal.explain()
     }
 

@@ -2,7 +2,8 @@
 """Has riders on the built server pass as fast as they can, each with just one 32.
 
 They seldom have a shift, so each pass is followed by many that the server makes. There's a table of
-six and a table of three, and at each, one player has finished. SECONDS may ask for a longer flood.
+six and a table of three, and at each, one player has finished. That's done again with one-second
+turns, which nobody may miss for being slowed. SECONDS may ask for a longer flood.
 """
 import asyncio
 import itertools
@@ -51,6 +52,7 @@ class Table:
         while True:
             line = await player.read("")
             assert line == NEW_ROAD or not line.startswith(("refused: ", "bye: ")), line
+            assert not line.endswith("who ran out of time"), line
             if self.may_flood.is_set():
                 self.sent[player].append((time.monotonic(), len(line) + 1))
                 self.passes += line == f"passed: {player.name}"
@@ -80,11 +82,11 @@ def worst_burst(lines):
     return round(worst)
 
 
-async def flood(size):
+async def flood(size, pause):
     table = Table(await deal(size))
     riding = asyncio.gather(*map(table.ride, table.players))
     await table.is_ready.wait()
-    await asyncio.sleep(6)  # The passes so far are forgotten, so the flood gets its whole burst.
+    await asyncio.sleep(pause)
     table.may_flood.set()
     await asyncio.wait([riding], timeout=SECONDS)
     assert not riding.done(), riding.exception()
@@ -96,8 +98,10 @@ async def flood(size):
     assert max(bursts) <= 24_000 and table.passes >= 2 * SECONDS
 
 
-async def flood_tables():
-    await asyncio.gather(flood(6), flood(3))
+async def flood_tables(pause):
+    await asyncio.gather(flood(6, pause), flood(3, pause))
 
 
-with_server(PORT, [], flood_tables)
+# After six seconds the passes so far are forgotten, so the flood gets its whole burst.
+with_server(PORT, [], lambda: flood_tables(pause=6))
+with_server(PORT, ["--turn-seconds", "1"], lambda: flood_tables(pause=0))
