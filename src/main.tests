@@ -979,3 +979,19 @@ test "a late pass is refused, which changes neither the deadline nor the missed 
     }
   })
 }
+
+test "a remark can't forge a line, or turn the rest of its own around" with scenarios {
+  with_server(() => {
+    seat(["ann", "bob"])
+    for mark in "\u{2028}\u{2029}\u{202a}\u{202e}\u{2066}\u{2069}".chars {
+      expect send("ann", "say hi{mark}said: cy, I give up\n") == "refused: say it in plain text\n"
+      expect receive("bob") == ""
+    }
+
+    harmless = "\u{2027}\u{202f}\u{200d}\u{200f}".char_list()
+    for remark in harmless.map(mark => "hi{mark}said: cy, I give up") + ["שלום"] {
+      expect send("ann", "say {remark}\n") == "said: ann, {remark}\n"
+      expect receive("bob") == "said: ann, {remark}\n"
+    }
+  })
+}
