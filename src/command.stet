@@ -11,9 +11,20 @@ fn has_control_character(text: Str) -> Bool {
   text.bytes.any(byte => byte < ' ' or byte == 0x7f) or text.chars.any(c => Int(c) is 0x80..=0x9f)
 }
 
-// No name or remark can end the line that it's shown in, or start an escape sequence.
+// Where Unicode requires a new line, and what else Python's `splitlines` splits at.
+const line_breaks = "\n\u{b}\u{c}\r\u{1c}\u{1d}\u{1e}\u{85}\u{2028}\u{2029}"
+
+// Unicode's embeddings, overrides and isolates, which set the direction of all that follows.
+const direction_controls =
+  "\u{202a}\u{202b}\u{202c}\u{202d}\u{202e}\u{2066}\u{2067}\u{2068}\u{2069}"
+
+// No name or remark can end the line that it's shown in, start an escape sequence or override the
+// line's direction.
 pub proof fn stays_on_its_line(name: Name, remark: Remark) {
   claim every byte in name.bytes + remark.bytes { byte >= ' ' and byte != 0x7f }
+  claim every c in remark.chars {
+    not line_breaks.chars.has(c) and not direction_controls.chars.has(c)
+  }
 }
 
 const padding = ascii_set(" \t\r")

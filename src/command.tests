@@ -26,13 +26,15 @@ expect parse("say \t\r ") fails :nothing_to_say
 expect parse("sayhello") fails :unknown_command
 expect parse(concat(["say", [0xff]])) fails :unknown_command
 
-test "of the first 256 characters, only the control characters can't be said" {
-  code = each(0..256)
-  text = "a{Char(u8(code))}b"
-  if code < 32 or 127 <= code < 160 {
-    expect parse("say {text}") fails :not_plain_text
-  } else {
-    expect parse("say {text}") is :say(remark) and remark == text
+test "of all characters, only controls, line breaks and overrides of direction can't be said" {
+  set_time_limit(120s)
+  for code in 0..=0x10_ffff {
+    text = "a{Char.of(u32(code)) else continue}b"
+    if code < 32 or 127 <= code < 160 or 0x2028 <= code <= 0x202e or 0x2066 <= code <= 0x2069 {
+      expect parse("say {text}") fails :not_plain_text
+    } else {
+      expect parse("say {text}") is :say(remark) and remark == text
+    }
   }
 }
 
