@@ -94,9 +94,10 @@ These hold at every table, with computers or without.
   included, reads `said: NAME, TEXT`. Talk isn't kept for newcomers, and computers don't answer.
 - The text keeps its case and inner spaces, and loses the spaces, tabs and carriage returns at its ends.
   It's never taken as a command.
-- It's refused if it's empty, or else if it isn't UTF-8 or has a control character (U+0000 to U+001F, or
-  U+007F to U+009F), or else if the speaker has no seat. Only the speaker is told. An inner tab is a
-  control character, and so is a form feed at either end. Every other character is passed on as it is.
+- It's refused if it's empty, or else if it isn't UTF-8 or has a control character (U+0000 to U+001F,
+  U+007F to U+009F, U+2028 to U+202E, or U+2066 to U+2069), or else if the speaker has no seat. Only the
+  speaker is told. An inner tab is a control character, and so is a form feed at either end. Every other
+  character is passed on as it is.
 - Talking isn't a move, so it doesn't make up for a missed turn.
 - Each person may talk at 500 bytes a second, whatever the others do. A line counts as its text and 25
   bytes more. For faster talk, such as a paste, a table shares 8 KB, which refills at 500 bytes a second.

@@ -63,7 +63,8 @@ every person at her table reads this, and so does she:
 
 - A line is 256 bytes at most, which leaves 252 for the text after `say` and a space. A longer line
   is refused whole, and costs you nothing. An accented letter takes two bytes or more.
-- Any UTF-8 will do, except for control characters. The text is never taken as a command.
+- Any UTF-8 will do, except for control characters and those that break a line or override its direction
+  (U+2028 to U+202E, and U+2066 to U+2069). The text is never taken as a command.
 - Talking isn't a move, so your turn's timer keeps running.
 - A flood of talk is slowed down, and not refused. Whatever you type next waits behind it.
 
@@ -133,7 +134,8 @@ type and telling you the outcome are mostly just tested, as the next section say
   `said:` line, with the speaker's name and the remark, unless their connection is ending. Nobody else
   gets anything.
 - No name or remark holds a line feed, a carriage return, an escape or any other ASCII control character.
-  A remark may still look like two lines, if your terminal wraps it or your client breaks it at U+2028.
+  No remark holds another of Unicode's line breaks, or an embedding, override or isolate of direction. A
+  remark may still look like two lines, if your terminal wraps it.
 - A remark changes no seat, hand, gear, turn, deadline or missed turn. But if you flood the table, your
   own next move waits behind your talk, so it may miss your turn or be played in a later one.
 
@@ -153,7 +155,7 @@ how hard the seed is to work out from the cards.
 
 ## What's only tested
 - Reading commands, knowing whose they are, and wording the lines. That includes trimming a remark, and
-  refusing one that isn't UTF-8 or has a character from U+0080 to U+009F.
+  refusing one that isn't UTF-8 or has a character from U+0080 to U+009F. Every character is tried.
 - That everyone is told of each move, that the lines are handed over for delivery, and that an outbox
   is written to its own socket alone.
 - That the deal shares out the right deck, and that a game ends if players shift when they can.

@@ -7,8 +7,10 @@ pub type Name = Text where 1 <= it.size <= 16 and it.bytes.all(c => c is 'a'..='
 // What a player says. With a control character, it could do either of those things.
 pub type Remark = Text where not it.is_empty() and not has_control_character(it)
 
+// Those above U+2000 break a line or override its direction.
 fn has_control_character(text: Str) -> Bool {
-  text.bytes.any(byte => byte < ' ' or byte == 0x7f) or text.chars.any(c => Int(c) is 0x80..=0x9f)
+  text.bytes.any(byte => byte < ' ' or byte == 0x7f)
+    or text.chars.any(c => Int(c) is 0x80..=0x9f | 0x2028..=0x202e | 0x2066..=0x2069)
 }
 
 // Where Unicode requires a new line, and what else Python's `splitlines` splits at.
