@@ -10,6 +10,12 @@ import ./words
 const hint = "hint: type bot to add a computer rider\n"
 const too_long = "refused: that line is over 256 bytes\n"
 const new_road = "refused: this is a new road. Type pass again if you mean it\n"
+const table_full = "refused: that table is full. Type join NAME TABLE to use another\n"
+
+const under_way =
+  "refused: a game is under way at that table. Type join NAME TABLE to use another\n"
+
+const name_taken = "refused: someone at that table has that name. Join under another\n"
 const longest_remark: Text = "x".repeat(252)
 
 fn with_server(scenario: fn()) {
@@ -993,5 +999,20 @@ test "a remark can't forge a line, or turn the rest of its own around" with scen
       expect send("ann", "say {remark}\n") == "said: ann, {remark}\n"
       expect receive("bob") == "said: ann, {remark}\n"
     }
+  })
+}
+
+test "a refused join says how to get in, and other refusals don't" with scenarios {
+  with_server(() => {
+    seat(["a", "b", "c", "d", "e", "f"])
+    connect("di")
+    expect send("di", "join di\n") == table_full
+    expect send("a", "bot\n") == "refused: that table is full\n"
+    _ = send("a", "start\n")
+    expect send("di", "join di\n") == under_way
+    expect send("a", "start\n") == "refused: a game is under way at that table\n"
+    expect send("di", "join di hill\n").starts_with("joined: di\n")
+    connect("other")
+    expect send("other", "join DI hill\n") == name_taken
   })
 }
