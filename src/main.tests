@@ -1016,3 +1016,40 @@ test "a refused join says how to get in, and other refusals don't" with scenario
     expect send("other", "join DI hill\n") == name_taken
   })
 }
+
+type People = Int where 1 <= it <= 6
+type Computers = Int where 0 <= it <= 5
+
+test "whatever keeps a newcomer from a table, doing as they're told gets them a seat" (
+  people: People,
+  computers: Computers,
+  is_busy: Bool,
+  has_started: Bool,
+) with scenarios {
+  wanted_name = each("p0", "bot1", "di")
+  with_server(() => {
+    for at in 0..people { seat(["p{at}"]) }
+    churn = if is_busy { "unbot\nbot\n".repeat(30) } else { "" }
+    _ = send(
+      "p0",
+      "bot\n".repeat(computers) + churn + if has_started { "start\n" } else { "look\n" },
+    )
+    connect("newcomer")
+
+    var name: Text = wanted_name, table_name = "main"
+    for _ in 0..3 {
+      reply = send("newcomer", "join {name} {table_name}\n")
+      if reply.starts_with("joined: ") { break }
+      match reply.cut_text(". ").1 else reply {
+        "Type join NAME TABLE to use another\n" => table_name = "hill"
+        "Join under another\n" => name = "zoe"
+        advice => {
+          expect advice == "Try again in a second\n"
+          wait(1s)
+        }
+      }
+    }
+
+    expect send("newcomer", "look\n").contains("table: {table_name} has ")
+  })
+}
