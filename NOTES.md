@@ -53,6 +53,8 @@ These hold at every table, with computers or without.
   who stay longer. If your hand was already empty, you keep your place.
 - If the only player who hasn't passed leaves, the chain drops, and the last to pass still leads.
 - Nobody can join a table during a game. Players stay seated afterwards, and anyone may start another.
+- A `join` that's refused for a full table or a game under way says how to use another table, and one
+  that's refused for its name says to join under another. `bot`, `unbot` and `start` get no such advice.
 - A table takes 30 joins at once, and after that two a second. Any more are refused.
 - A pass waits while passing has sent any person at the table over 16 KB beyond 4 KB a second. That counts
   all that a pass or a late turn leads to, such as the passes that the server makes, and the next prompt.

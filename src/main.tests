@@ -62,7 +62,7 @@ test "a name is used once at a table, until its owner hangs up" with scenarios {
     seat(["ann"])
     expect send("ann", "join ann club\n") == "refused: you're already at a table\n"
     connect("other")
-    expect send("other", "join ANN\n") == "refused: someone at that table has that name\n"
+    expect send("other", "join ANN\n") == name_taken
     close("ann")
     wait(1s)
     expect send("other", "join ann\n") == "joined: ann\ntable: main has ann\n{hint}"
@@ -75,7 +75,7 @@ test "of three who want the last seat at once, one gets it" with scenarios {
     for i in 0..3 { connect("p{i}") }
     replies = simulate(only: [], () => tasks.map_index(3, i => send("p{i}", "join p{i}\n")))
     expect replies.count(reply => reply.starts_with("joined: ")) == 1
-    expect replies.count(reply => reply == "refused: that table is full\n") == 2
+    expect replies.count(reply => reply == table_full) == 2
   })
 }
 
@@ -105,7 +105,7 @@ test "a game needs a table of three, and then takes nobody else" with scenarios 
     expect send("ann", "front 20\n") == "refused: no game is under way\n"
     seat(["cy"])
     expect send("cy", "start\n").starts_with("start: ")
-    expect send("di", "join di\n") == "refused: a game is under way at that table\n"
+    expect send("di", "join di\n") == under_way
   })
 }
 
@@ -565,7 +565,7 @@ test "a newcomer to a full table replaces the last computer, unless they're refu
     _ = send("ann", "bot\n".repeat(5))
     five = "table: main has ann, bot1 (computer), bot2 (computer), bot3 (computer), bot4 (computer)"
     connect("cy")
-    expect send("cy", "join bot5\n") == "refused: someone at that table has that name\n"
+    expect send("cy", "join bot5\n") == name_taken
     expect send("ann", "look\n") == "{five}, bot5 (computer)\n"
 
     arrival = "joined: cy\n{five}, cy\nready: anyone may type start\n"
@@ -586,7 +586,7 @@ test "people who join at once get every computer's seat, even while more are bei
     }))
 
     expect replies[..6].count(reply => reply.starts_with("joined: ")) == 5
-    expect replies[..6].count(reply => reply == "refused: that table is full\n") == 1
+    expect replies[..6].count(reply => reply == table_full) == 1
     expect send("ann", "unbot\n") == "refused: there is no computer at this table\n"
   })
 }

@@ -670,3 +670,12 @@ pub table Refusal.explain(self) -> Str {
   :no_game         => "no game is under way"
   :no_computer     => "there is no computer at this table"
 }
+
+// Someone whose join is refused is also told another way in.
+pub fn Refusal.explain_to_newcomer(self) -> Text {
+  match self {
+    :table_full | :game_running => "{@explain()}. Type join NAME TABLE to use another"
+    :name_taken => "{@explain()}. Join under another"
+    :too_busy | :too_few_players | :no_game | :no_computer => @explain()
+  }
+}

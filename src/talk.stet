@@ -37,6 +37,8 @@ fn tell(client: ClientId, text: Str) {
   shared_state.change(Shared, (state, tx) => state.tell(edit tx, client, text))
 }
 
+fn refuse(client: ClientId, reason: Str) { tell(client, "refused: {reason}") }
+
 pub fn handle_connection(edit connection: listener.Connection) {
   session = Session { client: shared_state.change(Shared, (state, _) => state.connect()) }
   tell(session.client, welcome)
@@ -108,9 +110,7 @@ fn read_line_or_news(
       () => shared_state.read(Shared, state => state.has_output(client)),
     )
   }) catch :too_long {
-    if not is_too_long {
-      tell(client, "refused: that line is over {max_line_size} bytes")
-    }
+    if not is_too_long { refuse(client, "that line is over {max_line_size} bytes") }
 
     is_too_long = true
 
@@ -138,22 +138,25 @@ fn pace_talk(client: ClientId, remark: Remark, previous_line: MonotonicTime) -> 
 // Returns the command, unless it was refused. A mistake doesn't close the connection, since a typo
 // shouldn't cost anyone the game. It fails only for a pass that has to wait.
 fn run_line(client: ClientId, line: [u8]) -> Command? {
-  {
-    wanted = command.parse(line)
-    shared_state.change(Shared, (state, tx) => state.run(edit tx, client, wanted))
-    some(wanted)
-  } catch e {
+  wanted = command.parse(line) catch mistake {
+    refuse(client, mistake.explain())
+    return none
+  }
+
+  shared_state.change(Shared, (state, tx) => state.run(edit tx, client, wanted)) catch e {
     reason = match e {
-      command.Mistake(mistake) => mistake.explain()
       game.Refusal(refusal) => words.refusal(refusal)
       lobby.Refusal(refusal) => refusal.explain()
       lobby.TooSoon(held) => fail held
+      room.Refusal(refusal) if wanted is :join(_, _) => refusal.explain_to_newcomer()
       room.Refusal(refusal) => refusal.explain()
     }
 
-    tell(client, "refused: {reason}")
-    none
+    refuse(client, reason)
+    return none
   }
+
+  wanted
 }
 
 // The listener calls this whenever a connection ends, unless handle_connection returned normally.
