@@ -1,9 +1,7 @@
 # Notes
 
 ## Open questions about the spec
-- The ticket for `say` sets no limit on talk, but without one anyone could flood their table, against
-  rule 8. So a flood is slowed, as under "Talk" below, and none of it is refused. That also holds up
-  whatever the flooder typed after it, even a move. Would you rather have the excess refused?
+None.
 
 ## Rules that must always hold
 These hold at every table, with computers or without.
@@ -104,4 +102,5 @@ These hold at every table, with computers or without.
 - Each person may talk at 500 bytes a second, whatever the others do. A line counts as its text and 25
   bytes more. For faster talk, such as a paste, a table shares 8 KB, which refills at 500 bytes a second.
   When that's used up, the speaker's next line waits, for under 0.6 seconds. They still get their news.
+  None of it is refused, and whatever they typed after it waits too, even a move.
   Lines that are still waiting when they hang up, or when the server shuts down, may be dropped.

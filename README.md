@@ -11,6 +11,10 @@ Once three are seated, any of them types `start`. One or two people can make up 
 `bot`. A turn lasts 60 seconds, or as long as `--turn-seconds N` says. Nothing is saved, and there are
 no accounts.
 
+Anyone seated may start a game, and nobody can join during one. So friends should use a table of their
+own, by typing `join NAME TABLE`, and not `main`. A lost connection can hold its seat and its name for
+many minutes, so if yours is taken when you come back, join under another.
+
 The game isn't for stakes. Its shuffle uses a fast generator with a 63-bit seed, and a determined cheat
 who could search those seeds would learn every hand.
 
