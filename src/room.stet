@@ -313,6 +313,7 @@ pub fn Room.leave(edit self, edit mail: Mail, client: ClientId, now: MonotonicTi
   if not has_person_racing(@seats, after) { return @advance(edit mail, after, now) }
   if has_dropped { @announce(edit mail, words.dropped_chain(after.route())) }
   if before.on_turn() == name or after.is_over() { return @advance(edit mail, after, now) }
+  prove has_seats(@seats, after)  // Without this, the proof needs the longer search.
   @race = Race { game: after, turn_ends, doubts_pass }
 }
 
