@@ -1,7 +1,9 @@
 // These tests run the real main on a simulated network and clock, so a wait takes no time and a
 // race can be repeated.
 import tasks
-import server/scenarios { checkpoint, close, send_sigterm, wait, write_bytes, write_bytes_until }
+import server/scenarios {
+  checkpoint, close, run_command, send_sigterm, wait, write_bytes, write_bytes_until,
+}
 import ./command { Command }
 import ./gear { Teeth }
 import ./road { Road }
@@ -1051,5 +1053,90 @@ test "whatever keeps a newcomer from a table, doing as they're told gets them a 
     }
 
     expect send("newcomer", "look\n").contains("table: {table_name} has ")
+  })
+}
+
+test "a table that's full or playing says so, even if the name is taken too" with scenarios {
+  with_server(() => {
+    six = ["ann", "b", "c", "d", "e", "f"]
+    seat(six)
+    seat(["bob", "cy"], "hill")
+    connect("other ann")
+    expect send("other ann", "join ann hill\nstart\n").contains("start: ")
+    for name in ["bob", "cy"] { _ = receive(name) }
+
+    connect("newcomer")
+    expect send("newcomer", "join ann\n") == table_full
+    expect send("newcomer", "join ann hill\n") == under_way
+    for name in six { expect receive(name) == "" }
+    for name in ["other ann", "bob", "cy"] { expect receive(name) == "" }
+  })
+}
+
+test "a join is refused for a bad name first, and next for having a seat" with scenarios {
+  with_server(() => {
+    seat(["ann"])
+    seat(["bob", "cy", "di"], "hill")
+    expect send("bob", "start\n").starts_with("start: ")
+    expect send("ann", "join ann! hill\n")
+      == "refused: a name is 1 to 16 letters (a to z) or digits\n"
+    expect send("ann", "join ann hill\n") == "refused: you're already at a table\n"
+  })
+}
+
+test "a blank line is ignored, unless it's too long" with scenarios {
+  with_server(() => {
+    connect("ann")
+    expect send("ann", "{" ".repeat(256)}\n") == ""
+    expect send("ann", "{" ".repeat(257)}\n") == too_long
+    expect send("ann", "look\n") == "refused: join a table first\n"
+  })
+}
+
+test "talk, a typo and a long line don't use up the refusal of a pass on a new road"
+    with scenarios {
+  with_server(() => {
+    (last, _) = let_two_pass()
+    expect send(last, "pass\n").starts_with("passed: {last}\ndropped: ")
+    expect send(last, "say oops\npas\n{"x".repeat(300)}\npass\n")
+      == "said: {last}, oops\nrefused: that isn't a command. Type help\n{too_long}{new_road}"
+    expect send(last, "pass\n").starts_with("passed: {last}\n")
+  })
+}
+
+test "a computer that's refused at a busy table is seated a second later" with scenarios {
+  with_server(() => {
+    connect("ann")
+    heard = send("ann", "join ann busy\n{"bot\nunbot\n".repeat(29)}bot\n")
+    expect heard.count("joined: bot1\n") == 29
+    expect heard.ends_with(
+      "refused: too many have come and gone at that table. Try again in a second\n"
+    )
+    wait(1s)
+    expect send("ann", "bot\n") == "joined: bot1\ntable: busy has ann, bot1 (computer)\n"
+  })
+}
+
+test "a turn of no time, or of over a day, is a bad option" with scenarios {
+  seconds = each(0, 86_401)
+  scenarios.run(main, autostart: false, () => {
+    ended = run_command("--listen 127.0.0.1:8090 --turn-seconds {seconds}")
+    expect ended.exit_code == 2 and ended.stdout == ""
+  })
+}
+
+test "a turn may last a day" with scenarios {
+  scenarios.run(main, settings: ["--listen", "127.0.0.1:8090", "--turn-seconds", "86400"], () => {
+    (_, prompt) = start_trio()
+    expect prompt.ends_with("go: type one of those shifts, or pass, within 86400s\n")
+  })
+}
+
+test "a second server on the same address fails, and the first goes on" with scenarios {
+  with_server(() => {
+    seat(["ann"])
+    expect run_command("--listen 127.0.0.1:8090").exit_code == 1
+    expect send("ann", "look\n") == "table: main has ann\n"
+    connect("bob")
   })
 }
