@@ -4,11 +4,11 @@ import ./gear { Shift, Teeth }
 // Others see a name, so it can't hold anything that would pass for a message or upset a terminal.
 pub type Name = Text where 1 <= it.size <= 16 and it.bytes.all(c => c is 'a'..='z' | '0'..='9')
 
-// What a player says. With a control character, it could do either of those things.
-pub type Remark = Text where not it.is_empty() and not has_control_character(it)
+// What a player says, which others see too.
+pub type Remark = Text where not it.is_empty() and not has_unsafe_character(it)
 
-// Those above U+2000 break a line or override its direction.
-fn has_control_character(text: Str) -> Bool {
+// Whether it has a control character, a line or paragraph separator, or an override of direction.
+fn has_unsafe_character(text: Str) -> Bool {
   text.bytes.any(byte => byte < ' ' or byte == 0x7f)
     or text.chars.any(c => Int(c) is 0x80..=0x9f | 0x2028..=0x202e | 0x2066..=0x2069)
 }

@@ -99,16 +99,16 @@ fn Lobby.deliver(edit self, edit tx: Tx, mail: Mail) {
   // Each client gets their own letters, in order, and nobody else's.
   claim every reader: ClientId {
     if (old @clients).get(reader) is some(was) {
-      @clients.get(reader) is some(now)
-        and now.outbox.has_gained(was.outbox, text_for(mail.letters(), reader))
+      @clients.get(reader) is some(after)
+        and after.outbox.has_gained(was.outbox, text_for(mail.letters(), reader))
     }
   }
 
   for at, (client, text) in mail.letters() {
     invariant every reader: ClientId {
       if (old @clients).get(reader) is some(was) {
-        @clients.get(reader) is some(now)
-          and now.outbox.has_gained(was.outbox, text_for(mail.letters()[..at], reader))
+        @clients.get(reader) is some(after)
+          and after.outbox.has_gained(was.outbox, text_for(mail.letters()[..at], reader))
       }
     }
 
@@ -166,12 +166,12 @@ pub fn Lobby.run(edit self, edit tx: Tx, client: ClientId, command: Command) {
       and (every name: Name { identical(@rooms.get(name), (old @rooms).get(name)) })
       and every reader: ClientId {
         if (old @clients).get(reader) is some(was) {
-          @clients.get(reader) is some(now)
-            and now.room == was.room
+          @clients.get(reader) is some(after)
+            and after.room == was.room
             and if speaker.room is some(name) and was.room == name {
-              now.outbox.has_gained(was.outbox, (old @rooms).at(name).said_line(client, remark))
+              after.outbox.has_gained(was.outbox, (old @rooms).at(name).said_line(client, remark))
             } else {
-              now.outbox.has_gained(was.outbox, [])
+              after.outbox.has_gained(was.outbox, [])
             }
         }
       }
@@ -197,7 +197,7 @@ pub fn Lobby.run(edit self, edit tx: Tx, client: ClientId, command: Command) {
     :pass => {
       if @pass_held_until(client) is some(until) and now < until { fail TooSoon { until } }
       @room_of(client).pass(edit mail, client, now)
-      @count_pass_news(mail, now)
+      @count_turn_news(mail, now)
     }
     :look => @room_of(client).look(edit mail, client, now)
     :say(remark) => @room_of(client).say(edit mail, client, remark)
@@ -221,7 +221,8 @@ fn Lobby.pass_held_until(self, client: ClientId) -> MonotonicTime? {
   min(caught_up_at - max_pass_news_lag, turn_ends - turn_time_kept)
 }
 
-fn Lobby.count_pass_news(edit self, mail: Mail, now: MonotonicTime) {
+// Counts what came of a pass, a late turn or a computer's play. Only the first can be made to wait.
+fn Lobby.count_turn_news(edit self, mail: Mail, now: MonotonicTime) {
   for (client, size) in mail.sizes() {
     edit reader = @clients.at_to_edit(client)
     reader.caught_up_at = max(reader.caught_up_at, now) + pass_news_time_per_byte * size
@@ -232,7 +233,7 @@ pub fn Lobby.try_fast_talk(edit self, client: ClientId, size: Int) -> Bool {
   claim identical(@clients, old @clients)
   claim every name: Name {
     if (old @rooms).get(name) is some(was) {
-      @rooms.get(name) is some(now) and now.is_same_table(was)
+      @rooms.get(name) is some(after) and after.is_same_table(was)
     }
   }
 
@@ -240,34 +241,34 @@ pub fn Lobby.try_fast_talk(edit self, client: ClientId, size: Int) -> Bool {
   @rooms.at_to_edit(name).try_fast_talk(size, Clock.monotonic())
 }
 
-fn Lobby.expire_turn(edit self, edit tx: Tx, name: Name, now: MonotonicTime) {
-  edit overdue = @rooms.get_to_edit(name) else return  // Everyone may have left since it was found.
+fn Lobby.move_if_due(edit self, edit tx: Tx, name: Name, now: MonotonicTime) {
+  edit seating = @rooms.get_to_edit(name) else return  // Everyone may have left since it was found.
   var mail = Mail()
-  if overdue.expire_turn(edit mail, now) is some(absent) { @unseat(edit mail, absent) }
-  @count_pass_news(mail, now)  // A late turn is a pass too, though it can't be made to wait.
+  if seating.move_if_due(edit mail, now) is some(absent) { @unseat(edit mail, absent) }
+  @count_turn_news(mail, now)
   @deliver(edit tx, mail)
 }
 
-// Ends the turns that have run out, which is also how computers get to play. This isn't left to a
+// Plays for the computers, and passes for people whose time has run out. This isn't left to a
 // player's own task, which may be stuck writing to a client that doesn't read.
 pub fn keep_time() {
   tasks.all(
-    () => expire_turns_every(1s, Room.is_overdue),
+    () => make_due_moves_every(1s, Room.is_move_due),
     // A whole second's plays in one batch would make the computers late on a busy server.
-    () => expire_turns_every(100ms, Room.is_computer_due),
+    () => make_due_moves_every(100ms, Room.is_computer_due),
   )
 }
 
-fn expire_turns_every(period: Duration, is_due: pure fn(Room, MonotonicTime) -> Bool) {
+fn make_due_moves_every(period: Duration, is_due: pure fn(Room, MonotonicTime) -> Bool) {
   while tasks.sleep(period) is :woke {
     now = Clock.monotonic()
-    overdue =
+    due_tables =
       shared_state.read(Shared, state => state.rooms.keys_where((_, each) => is_due(each, now)))
-    for name in overdue {
+    for name in due_tables {
       tasks.isolated(() => {
         // The clock is read again, so that the time spent on other tables isn't taken from a turn.
         shared_state.change(Shared, (state, tx) => {
-          state.expire_turn(edit tx, name, Clock.monotonic())
+          state.move_if_due(edit tx, name, Clock.monotonic())
         })
       }) catch why {
         Log.line("couldn't end a turn at table {name}: {why}")

@@ -52,7 +52,7 @@ fn Lobby.expect_seats_to_agree(self) {
 
 fn Lobby.run_out_turns(edit self, edit tx: Tx) {
   _ = tasks.sleep(60s)
-  for name in table_names { @expire_turn(edit tx, name, Clock.monotonic()) }
+  for name in table_names { @move_if_due(edit tx, name, Clock.monotonic()) }
 }
 
 test "whatever clients do, their seats agree, news stays at its table, and silence ends every game" (
@@ -99,7 +99,7 @@ test "whatever clients do, their seats agree, news stays at its table, and silen
   // Each of six players may miss one turn, and five of them a second.
   for _ in 0..11 { state.run_out_turns(edit tx) }
   state.expect_seats_to_agree()
-  expect not state.rooms.any((_, each) => each.is_overdue(Clock.monotonic() + 24h))
+  expect not state.rooms.any((_, each) => each.is_move_due(Clock.monotonic() + 24h))
 }
 
 // Has riders with the longest names pass as soon as they're let, beside a player who has finished
@@ -128,8 +128,8 @@ fn flood_with_passes(hands: [List<Teeth>], roads: [Road], turn_time: Duration, n
     }
 
     _ = tasks.sleep(10ms)
-    if napped[on_turn] or state.rooms.at("main").is_overdue(Clock.monotonic()) {
-      state.expire_turn(edit tx, "main", Clock.monotonic())
+    if napped[on_turn] or state.rooms.at("main").is_move_due(Clock.monotonic()) {
+      state.move_if_due(edit tx, "main", Clock.monotonic())
     } else {
       state.run(edit tx, on_turn, :pass) catch _ {}  // It's tried again.
     }
@@ -187,5 +187,5 @@ test "ordinary play isn't slowed, even at five moves a second with half of them 
     }
   }
 
-  expect not state.rooms.at("main").is_overdue(Clock.monotonic() + 24h)  // The game is over.
+  expect not state.rooms.at("main").is_move_due(Clock.monotonic() + 24h)  // The game is over.
 }

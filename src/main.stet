@@ -11,7 +11,7 @@ import ./hand { Hand }
 import ./letters { Mail }
 import ./lobby { Lobby, Shared }
 import ./room { Room }
-import ./talk
+import ./session
 
 // Only these methods of Game can read cards, and privacy.stet proves what each gives away.
 claim never uses Hand.cards except [Game.view, Game.shifts, Game.play]
@@ -28,7 +28,7 @@ claim never uses Game.play_out except [Room.advance]
 claim never uses Mail.letters except [Lobby.deliver]
 
 // Even its size depends on a hand, so that's only read to slow passes down.
-claim never uses Mail.sizes except [Lobby.count_pass_news]
+claim never uses Mail.sizes except [Lobby.count_turn_news]
 
 type TurnSeconds = Int where 1 <= it <= 86_400
 
@@ -44,10 +44,10 @@ fn main() {
     has_listened = listener.serve(
       address.host,
       address.port,
-      talk.options,
+      session.options,
       port => Console.line("listening on {address.line_with_port(port)}"),
-      connection => talk.handle_connection(edit connection),
-      talk.send_goodbye,
+      connection => session.handle_connection(edit connection),
+      session.send_goodbye,
       background: lobby.keep_time,
     )
     if not has_listened { tasks.quit(1) }

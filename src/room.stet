@@ -507,19 +507,19 @@ fn Room.pass_for(edit self, edit mail: Mail, name: Name, why: Str, now: Monotoni
   if edit @race is some(race) { race.doubts_pass = race.game.on_turn() == name }
 }
 
-pub fn Room.is_overdue(self, now: MonotonicTime) -> Bool {
+pub fn Room.is_move_due(self, now: MonotonicTime) -> Bool {
   @race is some(race) and race.turn_ends <= now
 }
 
 pub fn Room.is_computer_due(self, now: MonotonicTime) -> Bool {
-  claim result == (@is_overdue(now) and @waits_for_computer())
+  claim result == (@is_move_due(now) and @waits_for_computer())
 
-  @is_overdue(now) and @race is some(race) and @seats[@seat_on_turn(race.game)].is_computer()
+  @is_move_due(now) and @race is some(race) and @seats[@seat_on_turn(race.game)].is_computer()
 }
 
 // Plays for a computer whose pause is over, or passes for a person whose time has run out. If
 // they've missed too many turns, it returns them instead, for the caller to unseat.
-pub fn Room.expire_turn(edit self, edit mail: Mail, now: MonotonicTime) -> ClientId? {
+pub fn Room.move_if_due(edit self, edit mail: Mail, now: MonotonicTime) -> ClientId? {
   claim never panics
   claim terminates
   spec is_late = old @race is some(race) and race.turn_ends <= now
@@ -556,7 +556,7 @@ pub fn Room.expire_turn(edit self, edit mail: Mail, now: MonotonicTime) -> Clien
   }
 
   race = @race else return none
-  if not @is_overdue(now) { return none }
+  if not @is_move_due(now) { return none }
   at = @seat_on_turn(race.game)
   if @seats[at].is_computer() {
     @move_computer(edit mail, race.game, now)

@@ -170,7 +170,7 @@ test "whoever passed last leads, when it's a leaver who drops the chain" {
 fn Room.run_out(edit self) -> ClientId? {
   var mail = Mail()
   _ = tasks.sleep(60s)
-  @expire_turn(edit mail, now())
+  @move_if_due(edit mail, now())
 }
 
 test "only missed turns in a row cost a seat" {
@@ -190,9 +190,9 @@ test "a turn that has just been played doesn't cost the next player theirs" {
   var room = three_started(), mail = Mail()
   _ = tasks.sleep(60s)
   found_overdue = now()
-  expect room.is_overdue(found_overdue)
+  expect room.is_move_due(found_overdue)
   room.pass(edit mail, 0, now())
-  expect room.expire_turn(edit mail, found_overdue) is none
+  expect room.move_if_due(edit mail, found_overdue) is none
   expect room.on_turn().name == "bob"
 }
 
@@ -257,7 +257,7 @@ fn Room.step(edit self, edit mail: Mail) {
   }
 
   _ = tasks.sleep(1s)
-  expect @expire_turn(edit mail, now()) is none
+  expect @move_if_due(edit mail, now()) is none
 }
 
 // A table at which ann's next move makes her the first to finish.
@@ -322,7 +322,7 @@ test "a person's look or leaving doesn't move a computer's deadline, or show its
   room.leave(edit mail, 1, now())
   expect kinds_of_lines(mail.for_client(0)) == "table road turn cards hand left table"
   expect mail.for_client(0).contains("{words.hand(room.running().view("ann"))}\n")
-  expect not room.is_overdue(now()) and room.is_overdue(now() + 501ms)
+  expect not room.is_move_due(now()) and room.is_move_due(now() + 501ms)
 }
 
 // A table at which ann has finished, and all the computers have just had to pass.
@@ -428,7 +428,7 @@ test "just the first pass is refused, in just the turns that a pass has brought 
       }
       4..=6 => {
         _ = tasks.sleep(60s)
-        if room.expire_turn(edit mail, now()) is some(absent) {
+        if room.move_if_due(edit mail, now()) is some(absent) {
           room.leave(edit mail, absent, now())
         }
       }
