@@ -4,6 +4,7 @@ import shared_state { SharedState, Table, Tx, Visitor }
 import tasks
 import ./command { Command, Name }
 import ./letters { ClientId, Mail, text_for }
+import ./pace { Backlog, Wait }
 import ./room { Room }
 import ./words
 
@@ -11,28 +12,14 @@ pub const max_outbox_size = 32 << 10  // A client that falls further behind is d
 const too_far_behind = "bye: you fell too far behind\n"
 const output_added = tasks.Notify.new()
 
-// Riders can pass to each other for ever, and one pass can be followed by 4 KB of passes that the
-// server makes. So a pass waits while a line of 4 KB a second would be 16 KB behind with such news.
-const pass_news_time_per_byte = 250us
-const max_pass_news_lag = 4s
-const turn_time_kept = 500ms  // It never waits into the end of its turn, which could cost a seat.
-
 pub shared port Shared = SharedState<Lobby>
 
 pub type Refusal = already_seated | not_seated
 
-// A pass that has to be tried again later. It isn't refused.
-pub data TooSoon { until: MonotonicTime }
-
 // What a client has yet to be sent. If `is_last` is set, its connection ends after that.
 pub data Outbox { text: Text = "", is_last: Bool = false }
 
-data Client {
-  room: Name? = none,
-  outbox: Outbox = Outbox {},
-  // when that slow line would have brought them all their news of passes
-  caught_up_at: MonotonicTime = MonotonicTime.distant_past(),
-}
+data Client { room: Name? = none, outbox: Outbox = Outbox {}, backlog: Backlog = Backlog() }
 
 // A table lasts only while a person sits at it, so the listener's limit on connections bounds both.
 pub type Lobby {
@@ -155,15 +142,19 @@ fn Lobby.room_of(edit self, client: ClientId) -> edit Room fails Refusal {
   @rooms.at_to_edit(name)
 }
 
-pub fn Lobby.run(edit self, edit tx: Tx, client: ClientId, command: Command) {
-  claim if fails Refusal(reason) {
-    reason == if (old self).is_seated(client) { :already_seated } else { :not_seated }
-  }
-
+// Runs a command, unless it has to wait first, and returns the client's next wait. `previous_line`
+// is when their last one ended. pace.stet says what waits, and why.
+pub fn Lobby.run(
+  edit self,
+  edit tx: Tx,
+  client: ClientId,
+  command: Command,
+  previous_line: MonotonicTime,
+) -> Wait {
   // Talk reaches just those at the speaker's table, as one line, and changes no table or seat.
   claim if command is :say(remark) and (old @clients).get(client) is some(speaker) {
     succeeds == (speaker.room is not none)
-      and (every name: Name { identical(@rooms.get(name), (old @rooms).get(name)) })
+      and @has_same_tables(old self)
       and every reader: ClientId {
         if (old @clients).get(reader) is some(was) {
           @clients.get(reader) is some(after)
@@ -177,13 +168,43 @@ pub fn Lobby.run(edit self, edit tx: Tx, client: ClientId, command: Command) {
       }
   }
 
+  now = Clock.monotonic()
+  pass_at = if command is :pass { @pass_allowed_at(client) } else { none }
+  if pass_at is some(until) and now < until { return Wait { until, held: command } }
+
+  var mail = Mail()
+  @obey(edit mail, client, command, now)
+  if pass_at is not none { @count_turn_news(mail, now) }
+  @deliver(edit tx, mail)
+  if command is :quit { @clients.at_to_edit(client).outbox.is_last = true }
+
+  if command is :say(remark) and @clients.at(client).room is some(name) {
+    edit allowance = @rooms.at_to_edit(name).talk_allowance
+    return Wait { until: allowance.next_line_at(remark, previous_line, now) }
+  }
+
+  Wait { until: now }
+}
+
+spec fn Lobby.has_same_tables(self, earlier: Lobby) -> Bool {
+  every name: Name {
+    match earlier.rooms.get(name) {
+      some(was) => @rooms.get(name) is some(after) and after.is_same_table(was)
+      none => not @rooms.has(name)
+    }
+  }
+}
+
+fn Lobby.obey(edit self, edit mail: Mail, client: ClientId, command: Command, now: MonotonicTime) {
+  claim if fails Refusal(reason) {
+    reason == if (old self).is_seated(client) { :already_seated } else { :not_seated }
+  }
+
   // Whoever could guess the seed would know every hand.
   claim before Room.start(_, _, seed, _) {
     last Random.below(choices) returned drawn and drawn == seed and choices > 1 << 62
   }
 
-  var mail = Mail()
-  now = Clock.monotonic()
   match command {
     :join(player, name) => {
       if @is_seated(client) { fail Refusal.already_seated }
@@ -194,11 +215,7 @@ pub fn Lobby.run(edit self, edit tx: Tx, client: ClientId, command: Command) {
     :unbot => @room_of(client).remove_computer(edit mail)
     :start => @room_of(client).start(edit mail, seed: Random.below(Int.max_value()), now)
     :play(shift) => @room_of(client).play(edit mail, client, shift, now)
-    :pass => {
-      if @pass_held_until(client) is some(until) and now < until { fail TooSoon { until } }
-      @room_of(client).pass(edit mail, client, now)
-      @count_turn_news(mail, now)
-    }
+    :pass => @room_of(client).pass(edit mail, client, now)
     :look => @room_of(client).look(edit mail, client, now)
     :say(remark) => @room_of(client).say(edit mail, client, remark)
     :leave => {
@@ -208,37 +225,18 @@ pub fn Lobby.run(edit self, edit tx: Tx, client: ClientId, command: Command) {
     :help => mail.tell(client, words.help)
     :quit => mail.tell(client, "bye: thanks for riding")
   }
-
-  @deliver(edit tx, mail)
-  if command is :quit { @clients.at_to_edit(client).outbox.is_last = true }
 }
 
 // This is none out of turn, when a pass is refused at once.
-fn Lobby.pass_held_until(self, client: ClientId) -> MonotonicTime? {
+fn Lobby.pass_allowed_at(self, client: ClientId) -> MonotonicTime? {
   seating = @rooms.at(try @clients.at(client).room)
   turn_ends = try seating.deadline_of(client)
-  caught_up_at = try seating.people().map(person => @clients.at(person).caught_up_at).max()
-  min(caught_up_at - max_pass_news_lag, turn_ends - turn_time_kept)
+  pace.pass_allowed_at(seating.people().map(person => @clients.at(person).backlog), turn_ends)
 }
 
 // Counts what came of a pass, a late turn or a computer's play. Only the first can be made to wait.
 fn Lobby.count_turn_news(edit self, mail: Mail, now: MonotonicTime) {
-  for (client, size) in mail.sizes() {
-    edit reader = @clients.at_to_edit(client)
-    reader.caught_up_at = max(reader.caught_up_at, now) + pass_news_time_per_byte * size
-  }
-}
-
-pub fn Lobby.try_fast_talk(edit self, client: ClientId, size: Int) -> Bool {
-  claim identical(@clients, old @clients)
-  claim every name: Name {
-    if (old @rooms).get(name) is some(was) {
-      @rooms.get(name) is some(after) and after.is_same_table(was)
-    }
-  }
-
-  name = @clients.at(client).room else return false
-  @rooms.at_to_edit(name).try_fast_talk(size, Clock.monotonic())
+  for (client, size) in mail.sizes() { @clients.at_to_edit(client).backlog.add(size, now) }
 }
 
 fn Lobby.move_if_due(edit self, edit tx: Tx, name: Name, now: MonotonicTime) {

@@ -3,6 +3,12 @@ import ./game
 import ./gear { Teeth }
 import ./road { Road }
 
+// Runs a command that mustn't be held or refused.
+fn Lobby.run_at_once(edit self, edit tx: Tx, client: ClientId, command: Command) {
+  now = Clock.monotonic()
+  expect @run(edit tx, client, command, previous_line: now) == Wait { until: now }
+}
+
 test "an outbox stops growing at its limit, and says why" {
   var state = Lobby { turn_time: 60s }, tx = Tx.for_test()
   client = state.connect()
@@ -15,8 +21,11 @@ test "an outbox stops growing at its limit, and says why" {
 test "nothing is left of a game once its players have hung up" {
   var state = Lobby { turn_time: 60s }, tx = Tx.for_test()
   clients = [state.connect(), state.connect(), state.connect()]
-  for client in clients { state.run(edit tx, client, :join("p{client}", "main")) }
-  state.run(edit tx, clients[0], :start)
+  for client in clients {
+    state.run_at_once(edit tx, client, :join("p{client}", "main"))
+  }
+
+  state.run_at_once(edit tx, clients[0], :start)
   for client in clients {
     state.disconnect(edit tx, client)
     state.disconnect(edit tx, client)  // A cleanup may run twice.
@@ -29,11 +38,14 @@ test "no two games are dealt alike" {
   var state = Lobby { turn_time: 60s }, tx = Tx.for_test(), deals = Set<Text>()
   clients = [state.connect(), state.connect(), state.connect()]
   for _ in 0..200 {
-    for client in clients { state.run(edit tx, client, :join("p{client}", "main")) }
+    for client in clients {
+      state.run_at_once(edit tx, client, :join("p{client}", "main"))
+    }
+
     for client in clients { _ = state.take_outbox(client) }
-    state.run(edit tx, clients[0], :start)
+    state.run_at_once(edit tx, clients[0], :start)
     expect deals.add(clients.map(client => state.take_outbox(client).text).join(""))
-    for client in clients { state.run(edit tx, client, :leave) }
+    for client in clients { state.run_at_once(edit tx, client, :leave) }
   }
 }
 
@@ -79,7 +91,7 @@ test "whatever clients do, their seats agree, news stays at its table, and silen
       state.disconnect(edit tx, client)
       clients[at] = state.connect()
     } else {
-      state.run(edit tx, client, command) catch _ { continue }
+      _ = state.run(edit tx, client, command, Clock.monotonic()) catch _ { continue }
     }
 
     table_name = table_before else state.clients.at(clients[at]).room
@@ -107,7 +119,10 @@ test "whatever clients do, their seats agree, news stays at its table, and silen
 fn flood_with_passes(hands: [List<Teeth>], roads: [Road], turn_time: Duration, nap_percent: Int) {
   var state = Lobby { turn_time }, tx = Tx.for_test(), mail = Mail(), rng = random.new(1)
   names: List<Name> = List.filled_by(min(hands.size + 1, 6), at => "p{at}".pad_end(16, 'x'))
-  for name in names { state.run(edit tx, state.connect(), :join(name, "main")) }
+  for name in names {
+    state.run_at_once(edit tx, state.connect(), :join(name, "main"))
+  }
+
   for client in 0..names.size { _ = state.take_outbox(client) }
   room.rig(edit state.rooms.at_to_edit("main"), edit mail, game.rigged(names, hands, roads))
   state.deliver(edit tx, mail)
@@ -131,7 +146,7 @@ fn flood_with_passes(hands: [List<Teeth>], roads: [Road], turn_time: Duration, n
     if napped[on_turn] or state.rooms.at("main").is_move_due(Clock.monotonic()) {
       state.move_if_due(edit tx, "main", Clock.monotonic())
     } else {
-      state.run(edit tx, on_turn, :pass) catch _ {}  // It's tried again.
+      _ = state.run(edit tx, on_turn, :pass, Clock.monotonic()) catch _ {}  // It's tried again.
     }
   }
 
@@ -168,21 +183,21 @@ test "ordinary play isn't slowed, even at five moves a second with half of them 
 ) {
   var state = Lobby { turn_time: 60s }, tx = Tx.for_test(), rng = random.new(seed)
   for at in 0..players {
-    state.run(edit tx, state.connect(), :join("p{at}".pad_end(16, 'x'), "main"))
+    state.run_at_once(edit tx, state.connect(), :join("p{at}".pad_end(16, 'x'), "main"))
   }
 
-  state.run(edit tx, 0, :start)
+  state.run_at_once(edit tx, 0, :start)
   loop {
     heard = List.filled_by(players, client => state.take_outbox(client).text)
     client = heard.find_where(text => text.contains("go: ")) else break
     shifts = heard[client].lines().filter_map(line => Text(try line.strip_prefix("shift: ")))
     _ = tasks.sleep(200ms)
     if rng.below(2) == 0 {
-      state.run(edit tx, client, command.parse(shifts[0].cut_text("  ").0))
+      state.run_at_once(edit tx, client, command.parse(shifts[0].cut_text("  ").0))
     } else {
-      state.run(edit tx, client, :pass)
+      state.run_at_once(edit tx, client, :pass)
       if state.clients.at(client).outbox.text.starts_with("refused: ") {
-        state.run(edit tx, client, :pass)
+        state.run_at_once(edit tx, client, :pass)
       }
     }
   }

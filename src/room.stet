@@ -4,6 +4,7 @@ import ./command { Name, Remark }
 import ./game { Game, View, max_players, min_players }
 import ./gear { Shift }
 import ./letters { ClientId, Mail, text_for }
+import ./pace { TalkAllowance }
 import ./words
 
 const max_missed_turns = 2  // in a row, after which a player loses their seat
@@ -14,10 +15,6 @@ const computer_names: List<Name> = ["bot1", "bot2", "bot3", "bot4", "bot5", "bot
 // Everyone hears of a join, so an endless run of them would fill a slow reader's outbox. The table
 // keeps the count, since a stranger could use a new connection each time.
 const join_limit = BucketLimit { n: 2, per: 1s, burst: 30 }
-
-// The bytes of talk that may come faster than a speaker's own pace, as in a paste. The table keeps
-// this count too, for the same reason.
-const fast_talk_limit = BucketLimit { n: 500, per: 1s, burst: 8 << 10 }
 
 pub type Refusal =
   | name_taken
@@ -62,7 +59,7 @@ pub type Room {
   name: Name,
   turn_time: Duration,
   joins_left: Bucket,
-  fast_talk_left: Bucket,
+  pub talk_allowance: TalkAllowance,
   seats: List<Seat> = [],  // in the order that they were taken
   race: Race? = none,
 }
@@ -86,7 +83,7 @@ pub fn Room.new(name: Name, turn_time: Duration, now: MonotonicTime) -> Room {
     name,
     turn_time,
     joins_left: Bucket.full(join_limit, now),
-    fast_talk_left: Bucket.full(fast_talk_limit, now),
+    talk_allowance: TalkAllowance(now),
   }
 }
 
@@ -645,17 +642,9 @@ pub fn Room.say(self, edit mail: Mail, client: ClientId, remark: Remark) {
   @announce(edit mail, "said: {@seats[@seat_of(client)].name}, {remark}")
 }
 
-// Whether nothing differs but the count of fast talk.
+// Whether nothing differs but the allowance for fast talk.
 pub spec fn Room.is_same_table(self, earlier: Room) -> Bool {
-  identical(self, Room { ..earlier, fast_talk_left: @fast_talk_left })
-}
-
-// Counts this many bytes of fast talk, or returns false if the table has had too much.
-pub fn Room.try_fast_talk(edit self, size: Int, now: MonotonicTime) -> Bool {
-  claim never panics
-  claim @is_same_table(old self)
-
-  (@fast_talk_left.try_take_many(fast_talk_limit, now, size) catch _ { return false }) is :allowed
+  identical(self, Room { ..earlier, talk_allowance: @talk_allowance })
 }
 
 fn Room.seat_on_turn(self, riding: Game) -> Int {

@@ -4,17 +4,16 @@ import net
 import shared_state
 import tasks
 import server/listener
-import ./command { Command, Remark }
+import ./command { Command }
 import ./game
 import ./letters { ClientId }
 import ./lobby { Shared }
+import ./pace { Wait }
 import ./room
 import ./words
 
 const max_line_size = 256
 const max_time_unseated = 10m
-const talk_time_per_byte = 2ms  // Nobody types that fast.
-const said_line_overhead = 25   // the most bytes that a `said:` line adds to a remark
 const welcome = "welcome: this is One Gear Higher. Type join NAME, or help"
 
 pub const options: listener.Options = listener.Options {
@@ -46,8 +45,7 @@ pub fn handle_connection(edit connection: listener.Connection) {
   // The listener's timeout counts from the last input, which may be long before a seat was lost.
   connection.idle_timeout = forever
   var deadline: MonotonicTime? = none  // for the next line
-  var ready_at = Clock.monotonic()  // No line is read before this.
-  var held_pass: List<u8>? = none  // a line to run again then
+  var wait = Wait { until: Clock.monotonic() }
   var is_too_long = false  // whether the line that's arriving has been refused for its length
   loop {
     outbox = shared_state.change(Shared, (state, _) => state.take_outbox(session.client))
@@ -57,25 +55,16 @@ pub fn handle_connection(edit connection: listener.Connection) {
     // A player at a table may wait for the others for as long as it takes.
     is_seated = shared_state.read(Shared, state => state.is_seated(session.client))
     deadline = if is_seated { none } else { deadline else (Clock.monotonic() + max_time_unseated) }
-    if Clock.monotonic() < ready_at {
-      wait_for_news(edit connection, session.client, ready_at)
-      continue
-    }
-
-    line = held_pass.take()
-      else read_line_or_news(edit connection, session.client, deadline, edit is_too_long)
-      else continue
-    deadline = none
-    if line.trim().is_empty() { continue }
-    done = run_line(session.client, line) catch lobby.TooSoon { until } {
-      held_pass = line
-      ready_at = until
-      continue
-    }
-
-    ready_at = match done {
-      some(:say(remark)) => pace_talk(session.client, remark, ready_at)
-      else => Clock.monotonic()
+    if Clock.monotonic() < wait.until {
+      wait_for_news(edit connection, session.client, wait.until)
+    } else if wait.held is some(held) {
+      wait = run(session.client, held, previous_line: wait.until)
+    } else {
+      line =
+        read_line_or_news(edit connection, session.client, deadline, edit is_too_long) else continue
+      deadline = none
+      if line.trim().is_empty() { continue }
+      wait = run_line(session.client, line, previous_line: wait.until)
     }
   }
 }
@@ -123,40 +112,31 @@ fn read_line_or_news(
   if replace(edit is_too_long, false) { some([]) } else { line }
 }
 
-// Everyone at a table hears a remark, so at full speed talk would fill their outboxes. This returns
-// when the speaker's next line may be read. A remark's time counts from the line before it, so one
-// that was typed by hand has already had its time.
-fn pace_talk(client: ClientId, remark: Remark, previous_line: MonotonicTime) -> MonotonicTime {
-  size = remark.size + said_line_overhead
-  due = previous_line + talk_time_per_byte * size
-  now = Clock.monotonic()
-  may_go_on =
-    due <= now or shared_state.change(Shared, (state, _) => state.try_fast_talk(client, size))
-  if may_go_on { now } else { due }
-}
-
-// Returns the command, unless it was refused. A mistake doesn't close the connection, since a typo
-// shouldn't cost anyone the game. It fails only for a pass that has to wait.
-fn run_line(client: ClientId, line: [u8]) -> Command? {
+// A mistake doesn't close the connection, since a typo shouldn't cost anyone the game.
+fn run_line(client: ClientId, line: [u8], previous_line: MonotonicTime) -> Wait {
   wanted = command.parse(line) catch mistake {
     refuse(client, mistake.explain())
-    return none
+    return Wait { until: Clock.monotonic() }
   }
 
-  shared_state.change(Shared, (state, tx) => state.run(edit tx, client, wanted)) catch e {
+  run(client, wanted, previous_line)
+}
+
+fn run(client: ClientId, wanted: Command, previous_line: MonotonicTime) -> Wait {
+  shared_state.change(
+    Shared,
+    (state, tx) => state.run(edit tx, client, wanted, previous_line),
+  ) catch e {
     reason = match e {
       game.Refusal(refusal) => words.refusal(refusal)
       lobby.Refusal(refusal) => refusal.explain()
-      lobby.TooSoon(held) => fail held
       room.Refusal(refusal) if wanted is :join(_, _) => refusal.explain_to_newcomer()
       room.Refusal(refusal) => refusal.explain()
     }
 
     refuse(client, reason)
-    return none
+    Wait { until: Clock.monotonic() }
   }
-
-  wanted
 }
 
 // The listener calls this whenever a connection ends, unless handle_connection returned normally.
