@@ -40,31 +40,24 @@ fn refuse(client: ClientId, reason: Str) { tell(client, "refused: {reason}") }
 
 pub fn handle_connection(edit connection: listener.Connection) {
   session = Session { client: shared_state.change(Shared, (state, _) => state.connect()) }
-  tell(session.client, welcome)
+  client = session.client
+  tell(client, welcome)
 
   // The listener's timeout counts from the last input, which may be long before a seat was lost.
   connection.idle_timeout = forever
-  var deadline: MonotonicTime? = none  // for the next line
-  var wait = Wait { until: Clock.monotonic() }
-  var is_too_long = false  // whether the line that's arriving has been refused for its length
+  var reader = LineReader { client }, wait = Wait { until: Clock.monotonic() }
   loop {
-    outbox = shared_state.change(Shared, (state, _) => state.take_outbox(session.client))
+    outbox = shared_state.change(Shared, (state, _) => state.take_outbox(client))
     connection.send(outbox.text)
     if outbox.is_last { return }
 
-    // A player at a table may wait for the others for as long as it takes.
-    is_seated = shared_state.read(Shared, state => state.is_seated(session.client))
-    deadline = if is_seated { none } else { deadline else (Clock.monotonic() + max_time_unseated) }
+    reader.update_deadline()
     if Clock.monotonic() < wait.until {
-      wait_for_news(edit connection, session.client, wait.until)
+      wait_for_news(edit connection, client, wait.until)
     } else if wait.held is some(held) {
-      wait = run(session.client, held, previous_line: wait.until)
-    } else {
-      line =
-        read_line_or_news(edit connection, session.client, deadline, edit is_too_long) else continue
-      deadline = none
-      if line.trim().is_empty() { continue }
-      wait = run_line(session.client, line, previous_line: wait.until)
+      wait = run(client, held, previous_line: wait.until)
+    } else if reader.read_line(edit connection) is some(line) and not line.trim().is_empty() {
+      wait = run_line(client, line, previous_line: wait.until)
     }
   }
 }
@@ -77,31 +70,38 @@ fn wait_for_news(edit connection: listener.Connection, client: ClientId, until: 
   _ = connection.wait_for(
     lobby.output_signal(client),
     until - Clock.monotonic(),
-    () => shared_state.read(Shared, state => state.has_output(client)),
+    () => has_news(client),
   )
 }
 
-// Returns none if there's something to send before a whole line has arrived. A line that's too long
-// is refused and thrown away as it arrives, and is returned as a blank one when it ends.
-fn read_line_or_news(
-  edit connection: listener.Connection,
+fn has_news(client: ClientId) -> Bool {
+  shared_state.read(Shared, state => state.has_output(client))
+}
+
+type LineReader {
   client: ClientId,
-  deadline: MonotonicTime?,
-  edit is_too_long: Bool,
-) -> List<u8>? {
-  time_left = deadline.map(at => at - Clock.monotonic()) else forever
+  deadline: MonotonicTime? = none,  // for the end of the next line
+  is_discarding: Bool = false,  // whether the line that's arriving has been refused for its length
+}
+
+// A player at a table may wait for the others for as long as it takes. Anyone else's time counts
+// from their last whole line, or from losing their seat.
+fn LineReader.update_deadline(edit self) {
+  is_seated = shared_state.read(Shared, state => state.is_seated(@client))
+  @deadline = if is_seated { none } else { @deadline else (Clock.monotonic() + max_time_unseated) }
+}
+
+// Returns none if there's something to send before a whole line has arrived, or if the line is too
+// long. Such a line is refused once, and thrown away as it arrives.
+fn LineReader.read_line(edit self, edit connection: listener.Connection) -> List<u8>? {
+  time_left = @deadline.map(at => at - Clock.monotonic()) else forever
   if time_left <= 0s { fail listener.EndReason.idle }
   connection.mark_idle()
   arrived = tasks.limit_waits(time_left, () => {
-    connection.read_line_or(
-      max_line_size,
-      lobby.output_signal(client),
-      () => shared_state.read(Shared, state => state.has_output(client)),
-    )
+    connection.read_line_or(max_line_size, lobby.output_signal(@client), () => has_news(@client))
   }) catch :too_long {
-    if not is_too_long { refuse(client, "that line is over {max_line_size} bytes") }
-
-    is_too_long = true
+    if not @is_discarding { refuse(@client, "that line is over {max_line_size} bytes") }
+    @is_discarding = true
 
     // `skip_line` would hold up the news, so this leaves the line's end for a later read.
     connection.skip(connection.buffered().find_or_end('\n'))
@@ -109,7 +109,8 @@ fn read_line_or_news(
   }
 
   line = try arrived
-  if replace(edit is_too_long, false) { some([]) } else { line }
+  @deadline = none
+  if replace(edit @is_discarding, false) { none } else { line }
 }
 
 // A mistake doesn't close the connection, since a typo shouldn't cost anyone the game.
