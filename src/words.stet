@@ -22,6 +22,31 @@ pub const help: Text = """
 
 pub const doubted_pass = "refused: this is a new road. Type pass again if you mean it"
 
+pub const bot_hint = "hint: type bot to add a computer rider"
+pub const ready = "ready: anyone may type start"
+
+pub fn joined(name: Str) -> Text { "joined: {name}" }
+
+pub fn left(name: Str) -> Text { "left: {name}" }
+
+pub fn away(name: Str, missed_turns: Int) -> Text {
+  "away: {name} has missed {missed_turns} turns in a row"
+}
+
+pub fn sitter(name: Str, is_computer: Bool) -> Text {
+  if is_computer { "{name} (computer)" } else { name }
+}
+
+pub fn roll_call(table_name: Str, sitters: [Text]) -> Text {
+  "table: {table_name} has {sitters.join(", ")}"
+}
+
+pub fn said(name: Str, remark: Str) -> Text { "said: {name}, {remark}" }
+
+pub fn order_of_play(dealt: Game) -> Text {
+  "start: the order of play is {dealt.ranking().join(", ")}"
+}
+
 pub fn ratio(shown: Gear) -> Text { "{shown.front}/{shown.rear} ({shown.decimal()})" }
 
 // A shift as it's typed.
@@ -42,6 +67,14 @@ pub fn route(shown: Route) -> Text {
   here = "{shown.road.title}, {shown.road.slope.name}"
   "road: {here}. Then comes {shown.next.title}, {shown.next.slope.name}"
 }
+
+pub fn played(name: Str, move: Shift, new_gear: Gear) -> Text {
+  "played: {name}, {shift(move)}, for {ratio(new_gear)}"
+}
+
+pub fn passed(name: Str) -> Text { "passed: {name}" }
+
+pub fn ran_out_of_time(name: Str) -> Text { "passed: {name}, who ran out of time" }
 
 pub fn dropped_chain(new_route: Route) -> Text {
   "dropped: everyone has passed, and the chain comes off\n{route(new_route)}"

@@ -30,7 +30,7 @@ pub fn Room.start(edit self, edit mail: Mail, seed: Int, now: MonotonicTime) fai
   prove every seat in @seats { dealt.is_racing(seat.name) }
   prove @seats.any(seat => not seat.is_computer())
   prove has_person_racing(@seats, dealt)
-  @announce(edit mail, "start: the order of play is {dealt.ranking().join(", ")}")
+  @announce(edit mail, words.order_of_play(dealt))
   @show_each(edit mail, dealt, words.hand)
   @announce(edit mail, words.route(dealt.route()))
   @advance(edit mail, dealt, now)
@@ -107,7 +107,7 @@ pub fn Room.pass(edit self, edit mail: Mail, client: ClientId, now: MonotonicTim
     return mail.tell(client, words.doubted_pass)
   }
 
-  @pass_for(edit mail, name, "", now)
+  @pass_for(edit mail, name, words.passed(name), now)
   @seats[at].missed_turns = 0
 }
 
@@ -116,7 +116,7 @@ fn Room.running(self) -> read Game fails Refusal { (@race else fail Refusal.no_g
 fn Room.play_for(edit self, edit mail: Mail, name: Name, shift: Shift, now: MonotonicTime) {
   var after = copy @running()
   after.play(name, shift)
-  @announce(edit mail, "played: {name}, {words.shift(shift)}, for {words.ratio(after.gear)}")
+  @announce(edit mail, words.played(name, shift, after.gear))
   if not after.is_racing(name) {
     @announce(edit mail, words.finished(name, after.finished.size))
   }
@@ -124,10 +124,10 @@ fn Room.play_for(edit self, edit mail: Mail, name: Name, shift: Shift, now: Mono
   @advance(edit mail, after, now)
 }
 
-fn Room.pass_for(edit self, edit mail: Mail, name: Name, why: Str, now: MonotonicTime) {
+fn Room.pass_for(edit self, edit mail: Mail, name: Name, news: Str, now: MonotonicTime) {
   var after = copy @running()
   has_dropped = after.pass(name)
-  @announce(edit mail, "passed: {name}{why}")
+  @announce(edit mail, news)
   if has_dropped { @announce(edit mail, words.dropped_chain(after.route())) }
   @advance(edit mail, after, now)
   if edit @race is some(race) { race.doubts_pass = race.game.on_turn() == name }

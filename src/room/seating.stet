@@ -38,7 +38,7 @@ pub fn Room.join(edit self, edit mail: Mail, client: ClientId, name: Name, now: 
   if is_full { @remove_computer(edit mail) }
   @seats.push(Seat { client, name })
   @announce_join(edit mail, name)
-  if @seats.size < min_players { mail.tell(client, "hint: type bot to add a computer rider") }
+  if @seats.size < min_players { mail.tell(client, words.bot_hint) }
 }
 
 pub fn Room.add_computer(edit self, edit mail: Mail, now: MonotonicTime) fails Refusal {
@@ -80,7 +80,7 @@ pub fn Room.remove_computer(edit self, edit mail: Mail) fails Refusal {
 
   if @race is not none { fail Refusal.game_running }
   gone = @seats.remove(@last_computer() else fail Refusal.no_computer)
-  @announce(edit mail, "left: {gone.name}\n{@roll_call()}")
+  @announce(edit mail, "{words.left(gone.name)}\n{@roll_call()}")
 }
 
 pub fn Room.leave(edit self, edit mail: Mail, client: ClientId, now: MonotonicTime) {
@@ -105,7 +105,7 @@ pub fn Room.leave(edit self, edit mail: Mail, client: ClientId, now: MonotonicTi
 
   at = @seat_of(client)
   name = @seats[at].name
-  @announce(edit mail, "left: {name}")
+  @announce(edit mail, words.left(name))
   race = @race.take()
   @seats.remove(at)
   if @seats.all(seat => seat.is_computer()) { return @seats.clear() }
@@ -135,6 +135,6 @@ fn Room.count_join(edit self, now: MonotonicTime) fails Refusal {
 }
 
 fn Room.announce_join(self, edit mail: Mail, name: Name) {
-  @announce(edit mail, "joined: {name}\n{@roll_call()}")
-  if @seats.size >= min_players { @announce(edit mail, "ready: anyone may type start") }
+  @announce(edit mail, "{words.joined(name)}\n{@roll_call()}")
+  if @seats.size >= min_players { @announce(edit mail, words.ready) }
 }

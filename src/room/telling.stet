@@ -29,7 +29,7 @@ pub fn Room.say(self, edit mail: Mail, client: ClientId, remark: Remark) {
         + if @has_client(reader) { @said_line(client, remark) } else { "" }
   }
 
-  @announce(edit mail, "said: {@seats[@seat_of(client)].name}, {remark}")
+  @announce(edit mail, words.said(@seats[@seat_of(client)].name, remark))
 }
 
 pub fn Room.look(self, edit mail: Mail, client: ClientId, now: MonotonicTime) {
@@ -52,8 +52,7 @@ pub fn Room.look(self, edit mail: Mail, client: ClientId, now: MonotonicTime) {
 }
 
 fn Room.roll_call(self) -> Text {
-  names = @seats.map(seat => "{seat.name}{if seat.is_computer() { " (computer)" } else { "" }}")
-  "table: {@name} has {names.join(", ")}"
+  words.roll_call(@name, @seats.map(seat => words.sitter(seat.name, seat.is_computer())))
 }
 
 // This and `prompt` are the only ways to show a player's cards, as main.stet claims. Each returns

@@ -69,12 +69,12 @@ pub fn Room.move_if_due(edit self, edit mail: Mail, now: MonotonicTime) -> Clien
 
   Seat { client, name, missed_turns } = @seats[at]
   if missed_turns + 1 >= max_missed_turns {
-    @announce(edit mail, "away: {name} has missed {max_missed_turns} turns in a row")
+    @announce(edit mail, words.away(name, max_missed_turns))
     return client
   }
 
   @seats[at].missed_turns += 1
-  @pass_for(edit mail, name, ", who ran out of time", now) catch _ {
+  @pass_for(edit mail, name, words.ran_out_of_time(name), now) catch _ {
     panic("the player whose turn it is may pass")
   }
 
