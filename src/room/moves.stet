@@ -40,37 +40,19 @@ pub fn Room.play(edit self, edit mail: Mail, client: ClientId, shift: Shift, now
   require @has_client(client)
   claim never panics
   claim terminates
-  claim succeeds
-    == (old @race is some(race)
-      and (old self).waits_for(client)
-      and race.game.allows(race.game.on_turn(), shift))
-  claim if succeeds { @has_fresh_turn(now) and @has_forgiven(old @seats, client) }
-  claim if succeeds { not @doubts_pass() }
+  claim succeeds == (old self).allows(client, shift)
+  claim if succeeds {
+    @has_played(old self, shift, now) and @has_forgiven(old @seats, client)
+  }
+
   claim if fails { identical(self, old self) and mail == old mail }
   claim if fails Refusal(reason) { reason is :no_game and @race is none }
+  claim if fails game.Refusal(reason) { @may_refuse(client, shift, reason) }
 
-  claim if succeeds and old @race is some(was) {
-    @held_game() == after_play(@seats, was.game, shift)
-  }
-
-  // Trying a shift tells whether a hand holds its cards, so only a player's own is ever tried. Any
-  // other play is a computer's own choice, as they finish the game.
-  claim before Game.play(riding, player, tried) {
-    (tried == shift and (old @seats).any(seat => seat.client == client and seat.name == player))
-      or (riding.offers_shift() and tried == riding.computer_shift())
-  }
-
-  claim never uses Game.computer_shift except [Game.play_out]
+  // Trying a shift tells whether a hand holds its cards, so only a player's own is ever tried.
   claim never uses Game.play except [Room.play_for]
   claim before Room.play_for(_, _, player, tried, _) {
     tried == shift and (old @seats).any(seat => seat.client == client and seat.name == player)
-  }
-
-  claim if fails game.Refusal(reason) {
-    @race is some(race)
-      and @seats.any(
-        seat => seat.client == client and race.game.may_refuse(seat.name, shift, reason)
-      )
   }
 
   at = @seat_of(client)
@@ -114,6 +96,13 @@ pub fn Room.pass(edit self, edit mail: Mail, client: ClientId, now: MonotonicTim
 fn Room.running(self) -> read Game fails Refusal { (@race else fail Refusal.no_game).game }
 
 fn Room.play_for(edit self, edit mail: Mail, name: Name, shift: Shift, now: MonotonicTime) {
+  // Any other play is a computer's own choice, as they finish the game.
+  claim never uses Game.computer_shift except [Game.play_out]
+  claim before Game.play(riding, player, tried) {
+    (player == name and tried == shift)
+      or (riding.offers_shift() and tried == riding.computer_shift())
+  }
+
   var after = copy @running()
   after.play(name, shift)
   @announce(edit mail, words.played(name, shift, after.gear))

@@ -36,6 +36,24 @@ spec fn Room.has_fresh_turn(self, now: MonotonicTime) -> Bool {
 
 spec fn Room.doubts_pass(self) -> Bool { @race is some(race) and race.doubts_pass }
 
+spec fn Room.allows(self, client: ClientId, shift: Shift) -> Bool {
+  @race is some(race) and @waits_for(client) and race.game.allows(race.game.on_turn(), shift)
+}
+
+// Whether this is a true reason to refuse the client's shift.
+spec fn Room.may_refuse(self, client: ClientId, shift: Shift, reason: game.Refusal) -> Bool {
+  @race is some(race)
+    and @seats.any(seat => seat.client == client and race.game.may_refuse(seat.name, shift, reason))
+}
+
+// Whether the earlier game has gone on by just this shift, to a whole turn with no pass in doubt.
+spec fn Room.has_played(self, earlier: Room, shift: Shift, now: MonotonicTime) -> Bool {
+  earlier.race is some(was)
+    and @held_game() == after_play(@seats, was.game, shift)
+    and @has_fresh_turn(now)
+    and not @doubts_pass()
+}
+
 // Whether these are the earlier seats, except that this client no longer has a missed turn.
 spec fn Room.has_forgiven(self, earlier: [Seat], client: ClientId) -> Bool {
   @seats.size == earlier.size and every at, seat in earlier {
