@@ -114,9 +114,14 @@ pub fn Room.leave(edit self, edit mail: Mail, client: ClientId, now: MonotonicTi
 
   var after = copy before
   has_dropped = after.is_racing(name) and after.abandon(name)
-  if not has_person_racing(@seats, after) { return @advance(edit mail, after, now) }
-  if has_dropped { @announce(edit mail, words.dropped_chain(after.route())) }
-  if before.on_turn() == name or after.is_over() { return @advance(edit mail, after, now) }
+  goes_on = not after.is_over() and has_person_racing(@seats, after)
+
+  // The new road has to be announced before its first turn. But if only computers are left to ride
+  // it, they finish at once, and the table is told just their places.
+  if has_dropped and goes_on { @announce(edit mail, words.dropped_chain(after.route())) }
+  if before.on_turn() == name or not goes_on { return @advance(edit mail, after, now) }
+
+  // It's someone else's turn, which carries on as it was.
   prove has_seats(@seats, after)  // Without this, the proof needs the longer search.
   @race = Race { game: after, turn_ends, doubts_pass }
 }
