@@ -1,6 +1,8 @@
 // What a player may type.
 import ./gear { Shift, Teeth }
 
+pub const max_line_size = 256  // in bytes, not counting the line's ending
+
 // Others see a name, so it can't hold anything that would pass for a message or upset a terminal.
 pub type Name = Text where 1 <= it.size <= 16 and it.bytes.all(c => c is 'a'..='z' | '0'..='9')
 
@@ -78,12 +80,4 @@ pub fn parse(line: [u8]) -> Command fails Mistake {
     ["quit"] => :quit
     else => fail Mistake.unknown_command
   }
-}
-
-pub table Mistake.explain(self) -> Str {
-  :unknown_command => "that isn't a command. Type help"
-  :bad_name        => "a name is 1 to 16 letters (a to z) or digits"
-  :bad_card        => "a card is an even number of teeth, from 10 to 32"
-  :nothing_to_say  => "there is nothing to say"
-  :not_plain_text  => "say it in plain text"
 }

@@ -274,8 +274,3 @@ fn make_due_moves_every(period: Duration, is_due: pure fn(Room, MonotonicTime) -
     }
   }
 }
-
-pub table Refusal.explain(self) -> Str {
-  :already_seated => "you're already at a table"
-  :not_seated     => "join a table first"
-}

@@ -7,6 +7,7 @@ import ./game { Game, View, max_players, min_players }
 import ./gear { Shift }
 import ./letters { ClientId, Mail, text_for }
 import ./pace { TalkAllowance }
+import ./refusals
 import ./words
 
 pub type Refusal =
@@ -79,23 +80,4 @@ fn Room.seat_on_turn(self, riding: Game) -> Int {
 
 fn has_person_racing(seats: [Seat], riding: Game) -> Bool {
   seats.any(seat => not seat.is_computer() and riding.is_racing(seat.name))
-}
-
-pub table Refusal.explain(self) -> Str {
-  :name_taken      => "someone at that table has that name"
-  :table_full      => "that table is full"
-  :too_busy        => "too many have come and gone at that table. Try again in a second"
-  :too_few_players => "a game needs at least three players"
-  :game_running    => "a game is under way at that table"
-  :no_game         => "no game is under way"
-  :no_computer     => "there is no computer at this table"
-}
-
-// Someone whose join is refused is also told another way in.
-pub fn Refusal.explain_to_newcomer(self) -> Text {
-  match self {
-    :table_full | :game_running => "{@explain()}. Type join NAME TABLE to use another"
-    :name_taken => "{@explain()}. Join under another"
-    :too_busy | :too_few_players | :no_game | :no_computer => @explain()
-  }
 }

@@ -4,15 +4,14 @@ import net
 import shared_state
 import tasks
 import server/listener
-import ./command { Command }
+import ./command { Command, max_line_size }
 import ./game
 import ./letters { ClientId }
 import ./lobby { Shared }
 import ./pace { Wait }
+import ./refusals { Reason }
 import ./room
-import ./words
 
-const max_line_size = 256
 const max_time_unseated = 10m
 const welcome = "welcome: this is One Gear Higher. Type join NAME, or help"
 
@@ -36,7 +35,7 @@ fn tell(client: ClientId, text: Str) {
   shared_state.change(Shared, (state, tx) => state.tell(edit tx, client, text))
 }
 
-fn refuse(client: ClientId, reason: Str) { tell(client, "refused: {reason}") }
+fn refuse(client: ClientId, reason: Reason) { tell(client, refusals.line(reason)) }
 
 pub fn handle_connection(edit connection: listener.Connection) {
   session = Session { client: shared_state.change(Shared, (state, _) => state.connect()) }
@@ -100,7 +99,7 @@ fn LineReader.read_line(edit self, edit connection: listener.Connection) -> List
   arrived = tasks.limit_waits(time_left, () => {
     connection.read_line_or(max_line_size, lobby.output_signal(@client), () => has_news(@client))
   }) catch :too_long {
-    if not @is_discarding { refuse(@client, "that line is over {max_line_size} bytes") }
+    if not @is_discarding { refuse(@client, :long_line) }
     @is_discarding = true
 
     // `skip_line` would hold up the news, so this leaves the line's end for a later read.
@@ -116,7 +115,7 @@ fn LineReader.read_line(edit self, edit connection: listener.Connection) -> List
 // A mistake doesn't close the connection, since a typo shouldn't cost anyone the game.
 fn run_line(client: ClientId, line: [u8], previous_line: MonotonicTime) -> Wait {
   wanted = command.parse(line) catch mistake {
-    refuse(client, mistake.explain())
+    refuse(client, :mistake(mistake))
     return Wait { until: Clock.monotonic() }
   }
 
@@ -128,11 +127,11 @@ fn run(client: ClientId, wanted: Command, previous_line: MonotonicTime) -> Wait 
     Shared,
     (state, tx) => state.run(edit tx, client, wanted, previous_line),
   ) catch e {
-    reason = match e {
-      game.Refusal(refusal) => words.refusal(refusal)
-      lobby.Refusal(refusal) => refusal.explain()
-      room.Refusal(refusal) if wanted is :join(_, _) => refusal.explain_to_newcomer()
-      room.Refusal(refusal) => refusal.explain()
+    reason: Reason = match e {
+      game.Refusal(refusal) => :game(refusal)
+      lobby.Refusal(refusal) => :lobby(refusal)
+      room.Refusal(refusal) if wanted is :join(_, _) => :join(refusal)
+      room.Refusal(refusal) => :room(refusal)
     }
 
     refuse(client, reason)

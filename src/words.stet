@@ -1,4 +1,6 @@
 // How the game reads to a player. Every line begins with a word and a colon, for clients to go by.
+// Refusals are worded in refusals.stet.
+import ./command { max_line_size }
 import ./game { ForcedPass, Game, View }
 import ./gear { Gear, Shift, Slope, max_chain, max_jump, min_chain }
 import ./road { Route }
@@ -16,11 +18,9 @@ pub const help: Text = """
   help:   both FRONT REAR     put a card on each
   help:   pass                play nothing this turn
   help:   look                show the road, the gear, your hand and your shifts
-  help:   say TEXT            talk to your table, in a line of 256 bytes at most
+  help:   say TEXT            talk to your table, in a line of {max_line_size} bytes at most
   help:   leave, quit         leave the table, or the server
   """
-
-pub const doubted_pass = "refused: this is a new road. Type pass again if you mean it"
 
 pub const bot_hint = "hint: type bot to add a computer rider"
 pub const ready = "ready: anyone may type start"
@@ -115,16 +115,4 @@ pub fn ranking(ended: Game) -> Text {
   }
 
   "{text}over: type start to play again"
-}
-
-pub fn refusal(reason: game.Refusal) -> Text {
-  match reason {
-    :not_your_turn => "it isn't your turn"
-    :not_in_hand => "that isn't in your hand"
-    :illegal(:jump_too_far) => "the chain can't hop more than {max_jump} teeth on a wheel"
-    :illegal(:chain_too_tight) => "the chain doesn't reach round more than {max_chain} teeth in all"
-    :illegal(:chain_too_slack) => "the chain sags on fewer than {min_chain} teeth in all"
-    :illegal(:same_ratio) => "that's the same ratio, so it doesn't beat the gear"
-    :illegal(:wrong_way) => "the gear has to go higher downhill, and lower uphill"
-  }
 }

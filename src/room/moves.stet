@@ -69,7 +69,7 @@ pub fn Room.pass(edit self, edit mail: Mail, client: ClientId, now: MonotonicTim
   claim if succeeds and old @race is some(was) {
     if was.doubts_pass {
       identical(self, Room { ..old self, race: Race { ..was, doubts_pass: false } })
-        and mail.has_gained(old mail, client, words.doubted_pass)
+        and mail.has_gained(old mail, client, refusals.line(:new_road))
     } else {
       @held_game() == after_pass(@seats, was.game)
         and @has_fresh_turn(now)
@@ -86,7 +86,7 @@ pub fn Room.pass(edit self, edit mail: Mail, client: ClientId, now: MonotonicTim
   name = @seats[at].name
   if edit @race is some(race) and race.doubts_pass and race.game.on_turn() == name {
     race.doubts_pass = false
-    return mail.tell(client, words.doubted_pass)
+    return mail.tell(client, refusals.line(:new_road))
   }
 
   @pass_for(edit mail, name, words.passed(name), now)
