@@ -1,10 +1,12 @@
 // The state that all connections share: the tables, who sits where, and what each client has yet to
-// be sent. A change runs on a draft, so if it fails or panics, the state stays as it was.
+// be sent. A change runs on a draft, so if it panics, the state stays as it was.
 import shared_state { SharedState, Table, Tx, Visitor }
 import tasks
 import ./command { Command, Name }
+import ./game
 import ./letters { ClientId, Mail, text_for }
 import ./pace { Backlog, Wait }
+import ./refusals { Reason }
 import ./room { Room }
 import ./words
 
@@ -153,27 +155,26 @@ pub fn Lobby.run(
 ) -> Wait {
   // Talk reaches just those at the speaker's table, as one line, and changes no table or seat.
   claim if command is :say(remark) and (old @clients).get(client) is some(speaker) {
-    succeeds == (speaker.room is not none)
-      and @has_same_tables(old self)
-      and every reader: ClientId {
-        if (old @clients).get(reader) is some(was) {
-          @clients.get(reader) is some(after)
-            and after.room == was.room
-            and if speaker.room is some(name) and was.room == name {
-              after.outbox.has_gained(was.outbox, (old @rooms).at(name).said_line(client, remark))
-            } else {
-              after.outbox.has_gained(was.outbox, [])
-            }
-        }
+    @has_same_tables(old self) and every reader: ClientId {
+      if (old @clients).get(reader) is some(was) {
+        @clients.get(reader) is some(after)
+          and after.room == was.room
+          and if speaker.room is some(name) and was.room == name {
+            after.outbox.has_gained(was.outbox, (old @rooms).at(name).said_line(client, remark))
+          } else if reader == client {
+            after.outbox.has_gained(was.outbox, "refused: join a table first\n")
+          } else {
+            after.outbox.has_gained(was.outbox, [])
+          }
       }
+    }
   }
 
   now = Clock.monotonic()
   pass_at = if command is :pass { @pass_allowed_at(client) } else { none }
   if pass_at is some(until) and now < until { return Wait { until, held: command } }
 
-  var mail = Mail()
-  @obey(edit mail, client, command, now)
+  mail = @answer(client, command, now)
   if pass_at is not none { @count_turn_news(mail, now) }
   @deliver(edit tx, mail)
   if command is :quit { @clients.at_to_edit(client).outbox.is_last = true }
@@ -193,6 +194,24 @@ spec fn Lobby.has_same_tables(self, earlier: Lobby) -> Bool {
       none => not @rooms.has(name)
     }
   }
+}
+
+// Obeys a command or refuses it. A refusal doesn't fail the change, which would undo it, since a
+// table has to remember that it has refused a pass on a new road.
+fn Lobby.answer(edit self, client: ClientId, command: Command, now: MonotonicTime) -> Mail {
+  var mail = Mail()
+  @obey(edit mail, client, command, now) catch e {
+    reason: Reason = match e {
+      Refusal(refusal) => :lobby(refusal)
+      room.Refusal(refusal) if command is :join(_, _) => :join(refusal)
+      room.Refusal(refusal) => :room(refusal)
+      game.Refusal(refusal) => :game(refusal)
+    }
+
+    mail.tell(client, refusals.line(reason))
+  }
+
+  mail
 }
 
 fn Lobby.obey(edit self, edit mail: Mail, client: ClientId, command: Command, now: MonotonicTime) {

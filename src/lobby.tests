@@ -3,10 +3,18 @@ import ./game
 import ./gear { Teeth }
 import ./road { Road }
 
-// Runs a command that mustn't be held or refused.
-fn Lobby.run_at_once(edit self, edit tx: Tx, client: ClientId, command: Command) {
+const new_road = "refused: this is a new road. Type pass again if you mean it\n"
+
+// Runs a command that mustn't have to wait, and returns whether it was refused.
+fn Lobby.refuses(edit self, edit tx: Tx, client: ClientId, command: Command) -> Bool {
   now = Clock.monotonic()
+  unread = @clients.at(client).outbox.text.size
   expect @run(edit tx, client, command, previous_line: now) == Wait { until: now }
+  @clients.at(client).outbox.text[unread..].starts_with("refused: ")
+}
+
+fn Lobby.run_at_once(edit self, edit tx: Tx, client: ClientId, command: Command) {
+  expect not @refuses(edit tx, client, command)
 }
 
 test "an outbox stops growing at its limit, and says why" {
@@ -91,7 +99,7 @@ test "whatever clients do, their seats agree, news stays at its table, and silen
       state.disconnect(edit tx, client)
       clients[at] = state.connect()
     } else {
-      _ = state.run(edit tx, client, command, Clock.monotonic()) catch _ { continue }
+      _ = state.run(edit tx, client, command, Clock.monotonic())
     }
 
     table_name = table_before else state.clients.at(clients[at]).room
@@ -146,7 +154,7 @@ fn flood_with_passes(hands: [List<Teeth>], roads: [Road], turn_time: Duration, n
     if napped[on_turn] or state.rooms.at("main").is_move_due(Clock.monotonic()) {
       state.move_if_due(edit tx, "main", Clock.monotonic())
     } else {
-      _ = state.run(edit tx, on_turn, :pass, Clock.monotonic()) catch _ {}  // It's tried again.
+      _ = state.run(edit tx, on_turn, :pass, Clock.monotonic())  // It's tried again.
     }
   }
 
@@ -194,11 +202,12 @@ test "ordinary play isn't slowed, even at five moves a second with half of them 
     _ = tasks.sleep(200ms)
     if rng.below(2) == 0 {
       state.run_at_once(edit tx, client, command.parse(shifts[0].cut_text("  ").0))
-    } else {
-      state.run_at_once(edit tx, client, :pass)
-      if state.clients.at(client).outbox.text.starts_with("refused: ") {
-        state.run_at_once(edit tx, client, :pass)
+    } else if state.refuses(edit tx, client, :pass) {
+      for reader in 0..players {
+        expect state.take_outbox(reader).text == if reader == client { new_road } else { "" }
       }
+
+      state.run_at_once(edit tx, client, :pass)
     }
   }
 

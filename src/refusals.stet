@@ -12,7 +12,6 @@ pub type Reason =
   | room(room.Refusal)
   | join(room.Refusal)
   | game(game.Refusal)
-  | new_road
 
 pub fn line(reason: Reason) -> Text { "refused: {explain(reason)}" }
 
@@ -25,7 +24,6 @@ fn explain(reason: Reason) -> Text {
     :room(refusal) => explain_room(refusal)
     :join(refusal) => explain_join(refusal)
     :game(refusal) => explain_game(refusal)
-    :new_road => "this is a new road. Type pass again if you mean it"
   }
 }
 
@@ -45,6 +43,7 @@ table explain_room(refusal: room.Refusal) -> Str {
   :game_running    => "a game is under way at that table"
   :no_game         => "no game is under way"
   :no_computer     => "there is no computer at this table"
+  :new_road        => "this is a new road. Type pass again if you mean it"
 }
 
 // Someone whose join is refused is also told another way in.
@@ -53,7 +52,7 @@ fn explain_join(refusal: room.Refusal) -> Text {
   match refusal {
     :table_full | :game_running => "{why}. Type join NAME TABLE to use another"
     :name_taken => "{why}. Join under another"
-    :too_busy | :too_few_players | :no_game | :no_computer => why
+    :too_busy | :too_few_players | :no_game | :no_computer | :new_road => why
   }
 }
 

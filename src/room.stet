@@ -7,7 +7,6 @@ import ./game { Game, View, max_players, min_players }
 import ./gear { Shift }
 import ./letters { ClientId, Mail, text_for }
 import ./pace { TalkAllowance }
-import ./refusals
 import ./words
 
 pub type Refusal =
@@ -18,6 +17,7 @@ pub type Refusal =
   | game_running
   | no_game
   | no_computer
+  | new_road
 
 // A computer's seat has no client.
 data Seat { client: ClientId?, name: Name, missed_turns: Size = 0 }

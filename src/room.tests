@@ -178,7 +178,8 @@ test "only missed turns in a row cost a seat" {
   expect room.run_out() is none  // ann
   expect room.run_out() is none  // bob
   expect room.run_out() is none  // cy, who then leads on the next road
-  for _ in 0..2 { room.pass(edit mail, 2, now()) }
+  expect room.pass(edit mail, 2, now()) fails :new_road
+  room.pass(edit mail, 2, now())
   room.play(edit mail, 0, :front(24), now())
   expect room.run_out() == 1
   room.leave(edit mail, 1, now())
@@ -240,7 +241,7 @@ test "whatever players do, the turn rests with a seated player who has a shift, 
     expect not shifts.is_empty()
     match rng.below(40) {
       0 => room.leave(edit mail, room.seats[rng.below(room.seats.size)].person(), now())
-      1..=8 => room.pass(edit mail, seat.person(), now())
+      1..=8 => room.pass(edit mail, seat.person(), now()) catch :new_road {}
       else => room.play(edit mail, seat.person(), shifts[rng.below(shifts.size)], now())
     }
   }
@@ -336,7 +337,7 @@ fn with_bob_last_to_pass() -> Room {
       if room.on_turn().is_computer() {
         room.step(edit mail)
       } else {
-        room.pass(edit mail, 1, now())
+        room.pass(edit mail, 1, now()) catch :new_road {}
       }
     }
   }
@@ -372,7 +373,11 @@ test "whatever two people do among computers, they see only their own hands, and
     seat = room.on_turn()
     match rng.below(40) {
       0 => room.leave(edit mail, people[rng.below(people.size)].person(), now())
-      1..=8 if not seat.is_computer() => room.pass(edit mail, seat.person(), now())
+      1..=8 if not seat.is_computer() => room.pass(
+        edit mail,
+        seat.person(),
+        now(),
+      ) catch :new_road {}
       else => room.step(edit mail)
     }
   }
@@ -391,8 +396,6 @@ test "a pass is taken at once if others have chosen since the player's last" {
   room.pass(edit mail, 0, now())
   expect mail.for_client(0).starts_with("passed: ann\n")
 }
-
-const new_road = "refused: this is a new road. Type pass again if you mean it\n"
 
 // The deadline of the current turn, the game and the seats.
 fn Room.standing(self) -> (MonotonicTime?, Game?, List<Seat>) {
@@ -435,11 +438,12 @@ test "just the first pass is refused, in just the turns that a pass has brought 
       7..=14 => room.step(edit mail)
       else => {
         _ = tasks.sleep(1s)
-        room.pass(edit mail, client, now())
         if is_unseen {
-          expect mail.letters() == [(client, new_road)] and room.standing() == before
+          expect room.pass(edit mail, client, now()) fails :new_road
+          expect mail.letters().is_empty() and room.standing() == before
           is_unseen = false
         } else {
+          room.pass(edit mail, client, now())
           expect mail.for_client(client).starts_with("passed: {seat.name}\n")
         }
       }

@@ -5,12 +5,10 @@ import shared_state
 import tasks
 import server/listener
 import ./command { Command, max_line_size }
-import ./game
 import ./letters { ClientId }
 import ./lobby { Shared }
 import ./pace { Wait }
 import ./refusals { Reason }
-import ./room
 
 const max_time_unseated = 10m
 const welcome = "welcome: this is One Gear Higher. Type join NAME, or help"
@@ -123,20 +121,7 @@ fn run_line(client: ClientId, line: [u8], previous_line: MonotonicTime) -> Wait 
 }
 
 fn run(client: ClientId, wanted: Command, previous_line: MonotonicTime) -> Wait {
-  shared_state.change(
-    Shared,
-    (state, tx) => state.run(edit tx, client, wanted, previous_line),
-  ) catch e {
-    reason: Reason = match e {
-      game.Refusal(refusal) => :game(refusal)
-      lobby.Refusal(refusal) => :lobby(refusal)
-      room.Refusal(refusal) if wanted is :join(_, _) => :join(refusal)
-      room.Refusal(refusal) => :room(refusal)
-    }
-
-    refuse(client, reason)
-    Wait { until: Clock.monotonic() }
-  }
+  shared_state.change(Shared, (state, tx) => state.run(edit tx, client, wanted, previous_line))
 }
 
 // The listener calls this whenever a connection ends, unless handle_connection returned normally.

@@ -60,33 +60,39 @@ pub fn Room.play(edit self, edit mail: Mail, client: ClientId, shift: Shift, now
   @seats[at].missed_turns = 0
 }
 
-// A pass that's in doubt is refused by mail and not by failing, since the table has to remember it.
+// A pass that's in doubt is refused, which settles the doubt. No other refusal changes anything.
 pub fn Room.pass(edit self, edit mail: Mail, client: ClientId, now: MonotonicTime) {
   require @has_client(client)
   claim never panics
   claim terminates
-  claim succeeds == (old self).waits_for(client)
+  spec has_turn = (old self).waits_for(client)
+  claim succeeds == (has_turn and not (old self).doubts_pass())
   claim if succeeds and old @race is some(was) {
-    if was.doubts_pass {
-      identical(self, Room { ..old self, race: Race { ..was, doubts_pass: false } })
-        and mail.has_gained(old mail, client, refusals.line(:new_road))
-    } else {
-      @held_game() == after_pass(@seats, was.game)
-        and @has_fresh_turn(now)
-        and @has_forgiven(old @seats, client)
-        and @doubts_pass() == @waits_for(client)
-    }
+    @held_game() == after_pass(@seats, was.game)
+      and @has_fresh_turn(now)
+      and @has_forgiven(old @seats, client)
+      and @doubts_pass() == @waits_for(client)
   }
 
-  claim if fails { identical(self, old self) and mail == old mail }
-  claim if fails Refusal(reason) { reason is :no_game and @race is none }
-  claim if fails game.Refusal(reason) { reason is :not_your_turn and @race is not none }
+  claim if fails { mail == old mail }
+  claim if fails and has_turn and old @race is some(was) {
+    identical(self, Room { ..old self, race: Race { ..was, doubts_pass: false } })
+  }
+
+  claim if not has_turn { identical(self, old self) }
+  claim if fails Refusal(reason) {
+    if has_turn { reason is :new_road } else { reason is :no_game and @race is none }
+  }
+
+  claim if fails game.Refusal(reason) {
+    reason is :not_your_turn and @race is not none and not has_turn
+  }
 
   at = @seat_of(client)
   name = @seats[at].name
   if edit @race is some(race) and race.doubts_pass and race.game.on_turn() == name {
     race.doubts_pass = false
-    return mail.tell(client, refusals.line(:new_road))
+    fail Refusal.new_road
   }
 
   @pass_for(edit mail, name, words.passed(name), now)
@@ -118,15 +124,22 @@ fn Room.pass_for(edit self, edit mail: Mail, name: Name, news: Str, now: Monoton
   has_dropped = after.pass(name)
   @announce(edit mail, news)
   if has_dropped { @announce(edit mail, words.dropped_chain(after.route())) }
-  @advance(edit mail, after, now)
-  if edit @race is some(race) { race.doubts_pass = race.game.on_turn() == name }
+  @advance(edit mail, after, now, passer: name)
 }
 
 // Ends the game, or else goes on to the next player who has a choice to make. If only computers are
-// still racing, they finish at once.
-fn Room.advance(edit self, edit mail: Mail, take next: Game, now: MonotonicTime) {
+// still racing, they finish at once. If a pass brings the turn straight back to its `passer`,
+// they're on a new road, and their next pass is in doubt.
+fn Room.advance(
+  edit self,
+  edit mail: Mail,
+  take next: Game,
+  now: MonotonicTime,
+  passer: Name? = none,
+) {
   proved require has_seats(@seats, next)
-  claim @held_game() == settled(@seats, old next) and @has_fresh_turn(now) and not @doubts_pass()
+  claim @held_game() == settled(@seats, old next) and @has_fresh_turn(now)
+  claim @doubts_pass() == (@race is some(race) and race.game.on_turn() == passer)
   claim before Game.play_out(rest) { rest.is_over() or not has_person_racing(old @seats, rest) }
   claim never panics
 
@@ -148,5 +161,5 @@ fn Room.advance(edit self, edit mail: Mail, take next: Game, now: MonotonicTime)
   @show_each(edit mail, next, words.turn)
   @prompt(edit mail, next, @turn_time)
   wait = if @seats[@seat_on_turn(next)].is_computer() { computer_pause } else { @turn_time }
-  @race = Race { game: next, turn_ends: now + wait }
+  @race = Race { game: next, turn_ends: now + wait, doubts_pass: next.on_turn() == passer }
 }

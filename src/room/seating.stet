@@ -26,7 +26,7 @@ pub fn Room.join(edit self, edit mail: Mail, client: ClientId, name: Name, now: 
       :table_full => has_six_people
       :name_taken => is_taken
       :too_busy => is_busy
-      :too_few_players | :no_game | :no_computer => false
+      :too_few_players | :no_game | :no_computer | :new_road => false
     }
   }
 
@@ -55,7 +55,7 @@ pub fn Room.add_computer(edit self, edit mail: Mail, now: MonotonicTime) fails R
       :game_running => @race is not none
       :table_full => @seats.size == 6
       :too_busy => is_busy
-      :name_taken | :too_few_players | :no_game | :no_computer => false
+      :name_taken | :too_few_players | :no_game | :no_computer | :new_road => false
     }
   }
 
