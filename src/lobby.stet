@@ -1,8 +1,10 @@
 // The state that all connections share: the tables, who sits where, and what each client has yet to
 // be sent. A change runs on a draft, so if it panics, the state stays as it was.
+part lobby/spec
+
 import shared_state { SharedState, Table, Tx, Visitor }
 import tasks
-import ./command { Command, Name }
+import ./command { Command, Name, Remark }
 import ./game
 import ./letters { ClientId, Mail, text_for }
 import ./pace { Backlog, Wait }
@@ -66,22 +68,6 @@ pub fn Lobby.take_outbox(edit self, client: ClientId) -> Outbox {
   }
 
   replace(edit @clients.at_to_edit(client).outbox, Outbox {})
-}
-
-// Whether the outbox has gained just this text, or if that doesn't fit, its start and a goodbye.
-spec fn Outbox.has_gained(self, earlier: Outbox, text: [u8]) -> Bool {
-  whole = earlier.text + text
-  kept = @text.size - too_far_behind.size
-  if earlier.is_last {
-    self == earlier
-  } else if @is_last {
-    whole.size > 32 * 1024
-      and kept >= 0
-      and @text[..kept].is_prefix_of(whole)
-      and @text[kept..] == too_far_behind
-  } else {
-    @text == whole
-  }
 }
 
 fn Lobby.deliver(edit self, edit tx: Tx, mail: Mail) {
@@ -154,20 +140,19 @@ pub fn Lobby.run(
   previous_line: MonotonicTime,
 ) -> Wait {
   // Talk reaches just those at the speaker's table, as one line, and changes no table or seat.
-  claim if command is :say(remark) and (old @clients).get(client) is some(speaker) {
+  claim if command is :say(remark) and (old @clients).has(client) {
     @has_same_tables(old self) and every reader: ClientId {
       if (old @clients).get(reader) is some(was) {
         @clients.get(reader) is some(after)
           and after.room == was.room
-          and if speaker.room is some(name) and was.room == name {
-            after.outbox.has_gained(was.outbox, (old @rooms).at(name).said_line(client, remark))
-          } else if reader == client {
-            after.outbox.has_gained(was.outbox, "refused: join a table first\n")
-          } else {
-            after.outbox.has_gained(was.outbox, [])
-          }
+          and after.outbox.has_gained(was.outbox, (old self).talk_for(reader, client, remark))
       }
     }
+  }
+
+  // Whoever could guess the seed would know every hand.
+  claim before Room.start(_, _, seed, _) {
+    last Random.below(choices) returned drawn and drawn == seed and choices > 1 << 62
   }
 
   now = Clock.monotonic()
@@ -187,18 +172,17 @@ pub fn Lobby.run(
   Wait { until: now }
 }
 
-spec fn Lobby.has_same_tables(self, earlier: Lobby) -> Bool {
-  every name: Name {
-    match earlier.rooms.get(name) {
-      some(was) => @rooms.get(name) is some(after) and after.is_same_table(was)
-      none => not @rooms.has(name)
-    }
-  }
-}
-
 // Obeys a command or refuses it. A refusal doesn't fail the change, which would undo it, since a
 // table has to remember that it has refused a pass on a new road.
 fn Lobby.answer(edit self, client: ClientId, command: Command, now: MonotonicTime) -> Mail {
+  claim if command is :say(remark) and (old @clients).has(client) {
+    (every name: Name { identical(@rooms.get(name), (old @rooms).get(name)) })
+      and identical(@clients, old @clients)
+      and every reader: ClientId {
+        text_for(result.letters(), reader) == (old self).talk_for(reader, client, remark)
+      }
+  }
+
   var mail = Mail()
   @obey(edit mail, client, command, now) catch e {
     reason: Reason = match e {
@@ -219,10 +203,7 @@ fn Lobby.obey(edit self, edit mail: Mail, client: ClientId, command: Command, no
     reason == if (old self).is_seated(client) { :already_seated } else { :not_seated }
   }
 
-  // Whoever could guess the seed would know every hand.
-  claim before Room.start(_, _, seed, _) {
-    last Random.below(choices) returned drawn and drawn == seed and choices > 1 << 62
-  }
+  claim if command is :say(_) { succeeds == (old self).is_seated(client) }
 
   match command {
     :join(player, name) => {
