@@ -1,5 +1,6 @@
 // These tests run the real main on a simulated network and clock, so a wait takes no time and a
 // race can be repeated.
+import arrays
 import tasks
 import server/scenarios {
   checkpoint, close, run_command, send_sigterm, wait, write_bytes, write_bytes_until,
@@ -8,6 +9,8 @@ import ./command { Command }
 import ./gear { Teeth }
 import ./road { Road }
 import ./words
+
+const address = "127.0.0.1:8090"
 
 const hint = "hint: type bot to add a computer rider\n"
 const too_long = "refused: that line is over 256 bytes\n"
@@ -20,8 +23,15 @@ const under_way =
 const name_taken = "refused: someone at that table has that name. Join under another\n"
 const longest_remark: Text = "x".repeat(252)
 
-fn with_server(scenario: fn()) {
-  scenarios.run(main, settings: ["--listen", "127.0.0.1:8090"], scenario)
+fn with_server(turn_seconds: Int? = none, scenario: fn()) {
+  var settings: List<Text> = ["--listen", address]
+  if turn_seconds is some(seconds) { settings += ["--turn-seconds", "{seconds}"] }
+  scenarios.run(main, settings: settings.map(setting => setting[..]), scenario)
+}
+
+// Runs another copy of the program, at the same address, until it exits.
+fn run_again(options: Str = "") -> scenarios.CommandResult {
+  run_command("--listen {address} {options}")
 }
 
 // Sends text on the named connection, which stays open, and returns what arrives within a second.
@@ -90,12 +100,31 @@ fn lines_after(text: Str, prefix: Str) -> List<Text> {
 
 fn first_shift(prompt: Str) -> Text { lines_after(prompt, "shift: ")[0].cut_text("  ").0 }
 
-// Starts a game, and returns the player who leads and what they were told.
+// Starts a game, and returns what each of the trio was told.
+fn deal_trio() -> [Text; 3] { [send("ann", "start\n"), receive("bob"), receive("cy")] }
+
+fn who_was_asked(heard: [Text]) -> Int? { heard.find_where(text => text.contains("go: ")) }
+
+// Seats the trio and starts a game. Returns the player who leads, and what they were told.
 fn start_trio() -> (Text, Text) {
   seat(trio)
-  heard = [send("ann", "start\n"), receive("bob"), receive("cy")]
-  at = heard.find_where(text => text.contains("go: ")) else panic("someone leads")
+  heard = deal_trio()
+  at = who_was_asked(heard) else panic("someone leads")
   (trio[at], heard[at])
+}
+
+// Has whoever was just asked play their first shift, unless they're one of the passers. Returns
+// what each of the trio was told next.
+fn take_turn(heard: [Text; 3], passers: [Str] = []) -> [Text; 3] {
+  at = who_was_asked(heard) else panic("it's someone's turn")
+  mover = trio[at]
+  reply = if passers.has(mover) {
+    insist_on_passing(mover)
+  } else {
+    send(mover, "{first_shift(heard[at])}\n")
+  }
+
+  arrays.map(trio, name => if name == mover { reply } else { receive(name) })
 }
 
 test "a game needs a table of three, and then takes nobody else" with scenarios {
@@ -114,14 +143,9 @@ test "a game needs a table of three, and then takes nobody else" with scenarios 
 test "three players play to a ranking, and start again" with scenarios {
   with_server(() => {
     seat(trio)
-    var heard: [Text; 3] = [send("ann", "start\n"), receive("bob"), receive("cy")], story = ""
-    while heard.find_where(text => text.contains("go: ")) is some(at) {
-      line = "{first_shift(heard[at])}\n"
-      heard[at] = send(trio[at], line)
-      for other in 0..3 {
-        if other != at { heard[other] = receive(trio[other]) }
-      }
-
+    var heard = deal_trio(), story = ""
+    while who_was_asked(heard) is not none {
+      heard = take_turn(heard)
       story.add(heard[0])
     }
 
@@ -231,7 +255,7 @@ test "a player who stops reading is dropped, and doesn't delay the table" with s
 }
 
 test "a turn runs out while its player's task is stuck writing to them" with scenarios {
-  scenarios.run(main, settings: ["--listen", "127.0.0.1:8090", "--turn-seconds", "5"], () => {
+  with_server(turn_seconds: 5, () => {
     seat(["deaf", "ann", "bob"])
     stop_reading("deaf")
     expect send("ann", "start\n").starts_with("start: ")
@@ -240,22 +264,16 @@ test "a turn runs out while its player's task is stuck writing to them" with sce
   })
 }
 
-// Sends a move, and sends it again if it's a pass on a new road.
-fn insist(connection: Str, move: Str) -> Text {
-  heard = send(connection, move)
-  if heard == new_road { send(connection, move) } else { heard }
+// Passes, and passes again if that's refused on a new road.
+fn insist_on_passing(connection: Str) -> Text {
+  heard = send(connection, "pass\n")
+  if heard == new_road { send(connection, "pass\n") } else { heard }
 }
 
 // Starts a game in which the others only pass, and plays it until ann's hand is empty.
 fn let_ann_finish() {
-  var heard: [Text; 3] = [send("ann", "start\n"), receive("bob"), receive("cy")]
-  while not heard[0].contains("finished: ann") {
-    at = heard.find_where(text => text.contains("go: ")) else panic("it's someone's turn")
-    heard[at] = insist(trio[at], if at == 0 { "{first_shift(heard[0])}\n" } else { "pass\n" })
-    for other in 0..3 {
-      if other != at { heard[other] = receive(trio[other]) }
-    }
-  }
+  var heard = deal_trio()
+  while not heard[0].contains("finished: ann") { heard = take_turn(heard, passers: trio[1..]) }
 }
 
 test "a stranger who keeps coming and going can't get a player disconnected" with scenarios {
@@ -438,19 +456,21 @@ test "whatever was typed in a seat, and when, the connection lasts ten minutes a
   })
 }
 
+const shutting_down = "bye: the server is shutting down\n"
+
+fn shut_down_at_once() {
+  since = checkpoint()
+  send_sigterm()
+  expect since.exit_codes() == [0]
+  expect checkpoint().at - since.at < 1000
+}
+
 test "a shutdown doesn't wait for a seated player" with scenarios {
   with_server(() => {
     seat(["ann"])
-    since = checkpoint()
-    send_sigterm()
-    expect since.exit_codes() == [0]
-    expect checkpoint().at - since.at < 1000
-    expect receive("ann") == "bye: the server is shutting down\n"
+    shut_down_at_once()
+    expect receive("ann") == shutting_down
   })
-}
-
-fn with_quick_turns(scenario: fn()) {
-  scenarios.run(main, settings: ["--listen", "127.0.0.1:8090", "--turn-seconds", "1"], scenario)
 }
 
 // Sends text, and returns all that arrives until one of the endings has.
@@ -491,7 +511,7 @@ test "one person and two computers make a game" with scenarios {
 }
 
 test "five computers play out a game with one-second turns, and stay seated" with scenarios {
-  with_quick_turns(() => {
+  with_server(turn_seconds: 1, () => {
     seat(["ann"])
     expect send("ann", "bot\n".repeat(6)).ends_with("start\nrefused: that table is full\n")
     story = play_alone()
@@ -698,7 +718,7 @@ test "people who talk at once are heard in one order, each under their own name"
 }
 
 test "talking neither restarts a turn's timer nor makes up for a missed turn" with scenarios {
-  scenarios.run(main, settings: ["--listen", "127.0.0.1:8090", "--turn-seconds", "3"], () => {
+  with_server(turn_seconds: 3, () => {
     seat(["ann"])
     var heard = send_until("ann", "bot\nbot\nstart\n", ["go: "])
     for ending in [
@@ -733,7 +753,7 @@ fn let_ann_finish_before_a_computer() -> Int {
     var asked = write_bytes("bob", "", 50ms).bytes().utf8_lossy()
     while asked.contains("go: ") {
       passed_at = checkpoint().at
-      asked = insist("bob", "pass\n")
+      asked = insist_on_passing("bob")
       if story.contains("finished: ann") and asked.contains("turn: bot") { return passed_at }
     }
   }
@@ -799,11 +819,8 @@ test "a shutdown doesn't wait for a backlog of talk" with scenarios {
   with_server(() => {
     seat(["ann"])
     _ = send("ann", "say {longest_remark}\n".repeat(100))
-    since = checkpoint()
-    send_sigterm()
-    expect since.exit_codes() == [0]
-    expect checkpoint().at - since.at < 1000
-    expect receive("ann").ends_with("bye: the server is shutting down\n")
+    shut_down_at_once()
+    expect receive("ann").ends_with(shutting_down)
   })
 }
 
@@ -918,11 +935,8 @@ test "a shutdown doesn't wait for the end of a line that's too long" with scenar
   with_server(() => {
     seat(["ann"])
     expect send("ann", "x".repeat(300)) == too_long
-    since = checkpoint()
-    send_sigterm()
-    expect since.exit_codes() == [0]
-    expect checkpoint().at - since.at < 1000
-    expect receive("ann") == "bye: the server is shutting down\n"
+    shut_down_at_once()
+    expect receive("ann") == shutting_down
   })
 }
 
@@ -971,7 +985,7 @@ test "a doubled pass doesn't give away the lead on a new road" with scenarios {
 test "a late pass is refused, which changes neither the deadline nor the missed turn"
     with scenarios {
   then_shifts = each(true, false)
-  scenarios.run(main, settings: ["--listen", "127.0.0.1:8090", "--turn-seconds", "3"], () => {
+  with_server(turn_seconds: 3, () => {
     (last, _) = let_two_pass()
     prompt = send_until(last, "", ["go: "])
     since = checkpoint()
@@ -1119,14 +1133,14 @@ test "a computer that's refused at a busy table is seated a second later" with s
 
 test "a turn of no time, or of over a day, is a bad option" with scenarios {
   seconds = each(0, 86_401)
-  scenarios.run(main, autostart: false, () => {
-    ended = run_command("--listen 127.0.0.1:8090 --turn-seconds {seconds}")
+  with_server(() => {
+    ended = run_again("--turn-seconds {seconds}")
     expect ended.exit_code == 2 and ended.stdout == ""
   })
 }
 
 test "a turn may last a day" with scenarios {
-  scenarios.run(main, settings: ["--listen", "127.0.0.1:8090", "--turn-seconds", "86400"], () => {
+  with_server(turn_seconds: 86_400, () => {
     (_, prompt) = start_trio()
     expect prompt.ends_with("go: type one of those shifts, or pass, within 86400s\n")
   })
@@ -1135,7 +1149,7 @@ test "a turn may last a day" with scenarios {
 test "a second server on the same address fails, and the first goes on" with scenarios {
   with_server(() => {
     seat(["ann"])
-    expect run_command("--listen 127.0.0.1:8090").exit_code == 1
+    expect run_again().exit_code == 1
     expect send("ann", "look\n") == "table: main has ann\n"
     connect("bob")
   })
