@@ -1,21 +1,20 @@
-const everyone: List<Name> = ["ann", "bob", "cy", "di", "ed", "flo"]
+pub const everyone: List<Name> = ["ann", "bob", "cy", "di", "ed", "flo"]
+
+pub type Players = Int where 3 <= it <= 6
+
+// A game at the start of the first road, in which these riders hold these hands. Any who are left
+// over have finished.
+pub fn rigged(names: [Name], hands: [List<Teeth>], take roads: List<Road>) -> Game {
+  require 1 <= hands.size <= 6, hands.all(cards => not cards.is_empty())
+
+  racing = List.filled_by(hands.size, at => Rider { name: names[at], hand: Hand(hands[at]) })
+  Game { racing, finished: names[hands.size..], gear: roads[0].start(), roads }
+}
 
 // A game on Mill Lane, downhill from 20/20, with ann to play. Chapel Hill comes next.
 fn with_hands(hands: [List<Teeth>]) -> Game {
-  require 1 <= hands.size <= 6, hands.all(cards => not cards.is_empty())
-
   first: List<Road> = [:mill_lane, :chapel_hill]
-  Game {
-    racing: List.filled_by(hands.size, at => Rider { name: everyone[at], hand: Hand(hands[at]) }),
-    roads: first + Road.all.filter(road => not first.has(road)),
-    gear: Road.mill_lane.start(),
-  }
-}
-
-// A game in which these riders hold these hands, at the start of the first road.
-pub fn rigged(names: [Name], hands: [List<Teeth>], take roads: List<Road>) -> Game {
-  racing = List.filled_by(hands.size, at => Rider { name: names[at], hand: Hand(hands[at]) })
-  Game { racing, finished: names[hands.size..], gear: roads[0].start(), roads }
+  rigged(everyone[..hands.size], hands, first + Road.all.filter(road => not first.has(road)))
 }
 
 test "six players share out the whole deck" (seed: Int) {
@@ -134,8 +133,6 @@ test "a view has the player's own cards, and only the number of the others'" {
 
   expect game.view("ann").hand == []
 }
-
-type Players = Int where min_players <= it <= max_players
 
 test "a game ends if everyone plays when they can" (players: Players, seed: Int) {
   var game = deal(everyone[..players], seed), rng = random.new(seed), passes = 0

@@ -1,5 +1,5 @@
 import random
-import ./game
+import ./game { Players }
 import ./gear { Teeth }
 import ./road { Road }
 
@@ -182,8 +182,6 @@ test "whatever the hands, passing sends nobody over 24 KB and 4 KB a second, and
   (turn_time, nap_percent) = [(60s, 0), (1s, 0), (1s, 10)][rng.below(3)]
   flood_with_passes(hands.map(cards => cards.sorted()), roads, turn_time, nap_percent)
 }
-
-type Players = Int where 3 <= it <= 6
 
 test "ordinary play isn't slowed, even at five moves a second with half of them passes" (
   players: Players,

@@ -1,8 +1,6 @@
 import random
 import tasks
-
-// The clients' ids are their positions in this list.
-const everyone: List<Name> = ["ann", "bob", "cy", "di", "ed", "flo"]
+import ./game { Players, everyone }
 
 fn Mail.for_client(self, client: ClientId) -> Text {
   @letters().filter(letter => letter.0 == client).map(letter => letter.1).join("")
@@ -14,6 +12,7 @@ fn Room.on_turn(self) -> Seat { @seats[@seat_on_turn(@running())] }
 
 fn Seat.person(self) -> ClientId { @client else panic("a person sits here") }
 
+// The clients' ids are their positions in `everyone`.
 fn started(edit mail: Mail, players: Int, seed: Int, computers: Int = 0) -> Room {
   var room = Room("main", 60s, now()), greetings = Mail()
   for client in 0..players { room.join(edit greetings, client, everyone[client], now()) }
@@ -218,7 +217,17 @@ test "look shows the shifts and the time left only to the player whose turn it i
   expect mail.for_client(1).ends_with("within 40s\n")
 }
 
-type Players = Int where min_players <= it <= max_players
+// Has everyone look. Then nothing in the mail may show them another's hand, or shifts out of turn.
+fn Room.expect_private_hands(self, edit mail: Mail) {
+  people = @seats.filter(seat => not seat.is_computer())
+  for seat in people { @look(edit mail, seat.person(), now()) }
+  for seat in people {
+    own = words.hand(@running().view(seat.name))
+    lines = mail.for_client(seat.person())
+    expect lines.lines().all(line => not line.starts_with("hand:") or line == own)
+    expect not lines.contains("shift:") or seat == @on_turn()
+  }
+}
 
 test "whatever players do, the turn rests with a seated player who has a shift, and hands are private" (
   players: Players,
@@ -227,14 +236,7 @@ test "whatever players do, the turn rests with a seated player who has a shift, 
   var mail = Mail(), rng = random.new(seed)
   var room = started(edit mail, players, seed)
   while room.race is not none {
-    for seat in room.seats { room.look(edit mail, seat.person(), now()) }
-    for seat in room.seats {
-      own = words.hand(room.running().view(seat.name))
-      lines = mail.for_client(seat.person())
-      expect lines.lines().all(line => not line.starts_with("hand:") or line == own)
-      expect not lines.contains("shift:") or seat == room.on_turn()
-    }
-
+    room.expect_private_hands(edit mail)
     mail = Mail()
     seat = room.on_turn()
     shifts = room.running().shifts(seat.name)
@@ -360,15 +362,8 @@ test "whatever two people do among computers, they see only their own hands, and
   var mail = Mail(), rng = random.new(seed)
   var room = started(edit mail, 2, seed, computers)
   while room.race is not none {
+    room.expect_private_hands(edit mail)
     people = room.seats.filter(seat => not seat.is_computer())
-    for seat in people {
-      room.look(edit mail, seat.person(), now())
-      own = words.hand(room.running().view(seat.name))
-      lines = mail.for_client(seat.person())
-      expect lines.lines().all(line => not line.starts_with("hand:") or line == own)
-      expect not lines.contains("shift:") or seat == room.on_turn()
-    }
-
     mail = Mail()
     seat = room.on_turn()
     match rng.below(40) {
