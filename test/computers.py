@@ -2,7 +2,7 @@
 """Plays one person against two to five computers on the built server, with one-second turns.
 
 Ann keeps a card back, so the computers play out their whole hands in front of her. That tells what
-they were dealt. play.py's referee then goes over the game again, and works out every line that she
+they were dealt. The referee then goes over the game again, and works out every line that she
 should have been sent, with each computer's choice. TABLES may ask for more load.
 """
 import asyncio
@@ -11,7 +11,8 @@ import random
 import time
 from collections import Counter
 
-from play import NEW_ROAD, PORT, RATIOS, Player, Referee, cards_of, shifted, with_server
+from harness import Player, join, with_server
+from referee import NEW_ROAD, RATIOS, Referee, cards_of, shifted
 
 TABLES = int(os.environ.get("TABLES", 40))
 
@@ -42,19 +43,17 @@ def best(shifts, gear, slope):
 async def ride(number, computers):
     """Plays a game, and returns its lines and Ann's moves."""
     await asyncio.sleep(random.random())  # Games start at any point between the server's ticks.
-    ann = Player("ann", *await asyncio.open_connection("127.0.0.1", PORT))
-    await ann.read("welcome: ")
-    ann.say(f"join ann t{number}")
+    ann = await join("ann", f"t{number}")
     table = f"table: t{number} has ann"
     await ann.hear("joined: ann", table, "hint: type bot to add a computer rider")
     for count in range(1, computers + 1):
-        ann.say("bot")
+        ann.send("bot")
         table += f", bot{count} (computer)"
         await ann.hear(f"joined: bot{count}", table)
         if count >= 2:
             await ann.hear("ready: anyone may type start")
 
-    ann.say("start")
+    ann.send("start")
     story, moves = [], []
     while not story or not story[-1].startswith("over: "):
         story.append(await ann.read(""))
@@ -69,9 +68,9 @@ async def ride(number, computers):
             shifts.append(rest.split("  ")[0])
         elif kind == "go":
             moves.append(random.choice(shifts) if held > 2 else "pass")
-            ann.say(moves[-1])
+            ann.send(moves[-1])
         elif story[-1] == NEW_ROAD:
-            ann.say("pass")
+            ann.send("pass")
 
     await ann.quit()
     return story, moves
@@ -107,6 +106,6 @@ async def play_against_computers():
         await judge(*game)
 
 
-with_server(PORT, ["--turn-seconds", "1"], play_against_computers)
+with_server(["--turn-seconds", "1"], play_against_computers)
 print(f"{len(pauses)} plays by computers, after {min(pauses):.2f} to {max(pauses):.2f} s")
 assert 0.5 <= min(pauses) and max(pauses) <= 2

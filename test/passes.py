@@ -11,7 +11,8 @@ import os
 import time
 from collections import Counter
 
-from play import NEW_ROAD, PORT, Player, cards_of, with_server
+from harness import join, with_server
+from referee import NEW_ROAD, cards_of
 
 SECONDS = int(os.environ.get("SECONDS", 8))
 
@@ -21,13 +22,11 @@ async def deal(size):
     for number in itertools.count():
         players = []
         for at in range(size):
-            player = Player(f"p{at}".ljust(16, "x"), *await asyncio.open_connection("127.0.0.1", PORT))
-            await player.read("welcome: ")
-            player.say(f"join {player.name} t{size}x{number}")
+            player = await join(f"p{at}".ljust(16, "x"), f"t{size}x{number}")
             await player.read("joined: ")
             players.append(player)
 
-        players[0].say("start")
+        players[0].send("start")
         for player in players:
             await player.reader.readuntil(b"hand: ")
             player.hand = Counter(map(int, (await player.read("")).split()))
@@ -58,7 +57,7 @@ class Table:
                 self.passes += line == f"passed: {player.name}"
 
             if line == NEW_ROAD:
-                player.say("pass")
+                player.send("pass")
             elif line.startswith("shift: "):
                 shifts.append(line[len("shift: "):].split("  ")[0])
             elif line.startswith("go: "):
@@ -69,7 +68,7 @@ class Table:
                 move = next((shift for shift in shifts if not cards_of(shift) - spare), "pass")
                 if move != "pass":
                     player.hand -= cards_of(move)
-                player.say(move)
+                player.send(move)
                 shifts = []
 
 
@@ -103,5 +102,5 @@ async def flood_tables(pause):
 
 
 # After six seconds the passes so far are forgotten, so the flood gets its whole burst.
-with_server(PORT, [], lambda: flood_tables(pause=6))
-with_server(PORT, ["--turn-seconds", "1"], lambda: flood_tables(pause=0))
+with_server([], lambda: flood_tables(pause=6))
+with_server(["--turn-seconds", "1"], lambda: flood_tables(pause=0))

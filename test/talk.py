@@ -11,7 +11,7 @@ import socket
 import struct
 import time
 
-from play import PORT, Player, with_server
+from harness import join, with_server
 
 TABLES = int(os.environ.get("TABLES", 10))
 SECONDS = 8
@@ -23,10 +23,10 @@ totals = []  # the bytes that each Ann was sent
 
 async def flood(name, table, until, comes_back):
     while time.monotonic() < until:
-        reader, writer = await asyncio.open_connection("127.0.0.1", PORT)
-        writer.write((f"join {name} {table}\n" + f"say {REMARK}\n" * 200).encode())
+        player = await join(name, table)
+        player.send("\n".join([f"say {REMARK}"] * 200))
         while time.monotonic() < until:
-            line = await reader.readline()
+            line = await player.reader.readline()
             assert line, f"{name} was disconnected"
             if line.startswith(b"refused: "):
                 await asyncio.sleep(0.2)
@@ -34,8 +34,9 @@ async def flood(name, table, until, comes_back):
             if comes_back and line.startswith(f"said: {name}".encode()):
                 break
         linger = struct.pack("ii", 1, 0)
-        writer.get_extra_info("socket").setsockopt(socket.SOL_SOCKET, socket.SO_LINGER, linger)
-        writer.transport.abort()
+        connection = player.writer.get_extra_info("socket")
+        connection.setsockopt(socket.SOL_SOCKET, socket.SO_LINGER, linger)
+        player.writer.transport.abort()
 
 
 async def read_slowly(ann, names):
@@ -53,15 +54,13 @@ async def read_slowly(ann, names):
 async def run_table(number):
     table = f"t{number}".ljust(16, "x")
     names = [f"p{at}".ljust(16, "x") for at in range(5)]
-    ann = Player("ann", *await asyncio.open_connection("127.0.0.1", PORT))
-    await ann.read("welcome: ")
-    ann.say(f"join ann {table}")
+    ann = await join("ann", table)
     await ann.hear("joined: ann", f"table: {table} has ann", "hint: type bot to add a computer rider")
 
     began = time.monotonic()
     reading = asyncio.create_task(read_slowly(ann, names))
     await asyncio.gather(*(flood(name, table, began + SECONDS, number % 2) for name in names))
-    ann.say("say still here")
+    ann.send("say still here")
     await reading
     ann.writer.close()
 
@@ -70,6 +69,6 @@ async def flood_tables():
     await asyncio.gather(*(run_table(number) for number in range(TABLES)))
 
 
-with_server(PORT, [], flood_tables)
+with_server([], flood_tables)
 print(f"in {SECONDS} s of flooding, a player was sent {min(totals)} to {max(totals)} bytes")
 assert max(totals) <= 24_000 + 4000 * SECONDS
