@@ -211,3 +211,43 @@ test "ordinary play isn't slowed, even at five moves a second with half of them 
 
   expect not state.rooms.at("main").is_move_due(Clock.monotonic() + 24h)  // The game is over.
 }
+
+test "a backlog counts computers' plays and all passes in turn, but no look or other refusal" {
+  var state = Lobby { turn_time: 60s }, tx = Tx.for_test(), mail = Mail()
+  ann = state.connect()
+  for command in [Command.join("ann", "main"), :bot, :bot] {
+    state.run_at_once(edit tx, ann, command)
+  }
+
+  // The computers have no shift until the last two roads, so ann's passes come straight back.
+  roads = Road.all.sorted_by(road => road.opens_with(32))
+  hands: List<List<Teeth>> = [copy gear.sizes[1..11], [32, 32], [32, 32]]
+  room.rig(
+    edit state.rooms.at_to_edit("main"),
+    edit mail,
+    game.rigged(["ann", "bot1", "bot2"], hands, roads),
+  )
+
+  var expected = Backlog(), story = ""
+  while not story.contains("played: bot") {
+    state.run_at_once(edit tx, ann, :look)
+    expect state.refuses(edit tx, ann, :play(:both(10, 10)))
+    has_turn = state.rooms.at("main").deadline_of(ann) is not none
+    if not has_turn { expect state.refuses(edit tx, ann, :pass) }
+    _ = state.take_outbox(ann)
+
+    _ = tasks.sleep(1s)
+    if has_turn {
+      _ = state.refuses(edit tx, ann, :pass)
+    } else {
+      state.move_if_due(edit tx, "main", Clock.monotonic())
+    }
+
+    heard = state.take_outbox(ann).text
+    expected.add(heard.size, Clock.monotonic())
+    expect state.clients.at(ann).backlog == expected
+    story.add(heard)
+  }
+
+  expect story.contains(new_road)
+}
