@@ -75,6 +75,7 @@ fn Lobby.deliver(edit self, edit tx: Tx, mail: Mail) {
   claim every reader: ClientId {
     if (old @clients).get(reader) is some(was) {
       @clients.get(reader) is some(after)
+        and after.backlog == was.backlog
         and after.outbox.has_gained(was.outbox, text_for(mail.letters(), reader))
     }
   }
@@ -83,6 +84,7 @@ fn Lobby.deliver(edit self, edit tx: Tx, mail: Mail) {
     invariant every reader: ClientId {
       if (old @clients).get(reader) is some(was) {
         @clients.get(reader) is some(after)
+          and after.backlog == was.backlog
           and after.outbox.has_gained(was.outbox, text_for(mail.letters()[..at], reader))
       }
     }
@@ -145,6 +147,7 @@ pub fn Lobby.run(
       if (old @clients).get(reader) is some(was) {
         @clients.get(reader) is some(after)
           and after.room == was.room
+          and after.backlog == was.backlog
           and after.outbox.has_gained(was.outbox, (old self).talk_for(reader, client, remark))
       }
     }
@@ -181,6 +184,10 @@ fn Lobby.answer(edit self, client: ClientId, command: Command, now: MonotonicTim
       and every reader: ClientId {
         text_for(result.letters(), reader) == (old self).talk_for(reader, client, remark)
       }
+  }
+
+  claim if Room.pass failed room.Refusal(:new_road) {
+    result.has_gained(Mail(), client, "refused: this is a new road. Type pass again if you mean it")
   }
 
   var mail = Mail()
