@@ -26,7 +26,7 @@ fn Seat.is_computer(self) -> Bool { @client is none }
 
 // A game that is under way, and its current turn.
 data Race {
-  game: Game,
+  game: Frozen<Game>,  // Each command copies its table, and only a move needs to copy this.
   turn_ends: MonotonicTime,
   // The next pass may have been meant for the last road, so it's refused.
   doubts_pass: Bool = false,

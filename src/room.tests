@@ -394,7 +394,7 @@ test "a pass is taken at once if others have chosen since the player's last" {
 
 // The deadline of the current turn, the game and the seats.
 fn Room.standing(self) -> (MonotonicTime?, Game?, List<Seat>) {
-  (@race?.turn_ends, @race?.game, @seats)
+  (@race?.turn_ends, @race?.game.value, @seats)
 }
 
 test "just the first pass is refused, in just the turns that a pass has brought straight back" (

@@ -161,5 +161,6 @@ fn Room.advance(
   @show_each(edit mail, next, words.turn)
   @prompt(edit mail, next, @turn_time)
   wait = if @seats[@seat_on_turn(next)].is_computer() { computer_pause } else { @turn_time }
-  @race = Race { game: next, turn_ends: now + wait, doubts_pass: next.on_turn() == passer }
+  doubts_pass = next.on_turn() == passer
+  @race = Race { game: Frozen.of(next), turn_ends: now + wait, doubts_pass }
 }

@@ -112,7 +112,7 @@ pub fn Room.leave(edit self, edit mail: Mail, client: ClientId, now: MonotonicTi
   @announce(edit mail, @roll_call())
   Race { game: before, turn_ends, doubts_pass } = race else return
 
-  var after = copy before
+  var after = copy before.value
   has_dropped = after.is_racing(name) and after.abandon(name)
   goes_on = not after.is_over() and has_person_racing(@seats, after)
 
@@ -123,7 +123,7 @@ pub fn Room.leave(edit self, edit mail: Mail, client: ClientId, now: MonotonicTi
 
   // It's someone else's turn, which carries on as it was.
   prove has_seats(@seats, after)  // Without this, the proof needs the longer search.
-  @race = Race { game: after, turn_ends, doubts_pass }
+  @race = Race { game: Frozen.of(after), turn_ends, doubts_pass }
 }
 
 fn Room.last_computer(self) -> Int? { @seats.find_last_where(seat => seat.is_computer()) }
