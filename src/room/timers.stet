@@ -59,7 +59,7 @@ pub fn Room.move_if_due(edit self, edit mail: Mail, now: MonotonicTime) -> Clien
     }
   }
 
-  race = @race else return none
+  race = copy @race else return none
   if not @is_move_due(now) { return none }
   at = @seat_on_turn(race.game)
   if @seats[at].is_computer() {
