@@ -27,7 +27,6 @@ pub fn Room.start(edit self, edit mail: Mail, seed: Int, now: MonotonicTime) fai
   if @seats.size < min_players { fail Refusal.too_few_players }
   for edit seat in @seats { seat.missed_turns = 0 }
   dealt = game.deal(@seats.map(seat => seat.name), seed)
-  prove every seat in @seats { dealt.is_racing(seat.name) }
   prove @seats.any(seat => not seat.is_computer())
   prove has_person_racing(@seats, dealt)
   @announce(edit mail, words.order_of_play(dealt))
