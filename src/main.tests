@@ -1,6 +1,5 @@
 // What the tests in scenes/ share. They run the real main on a simulated network and clock, so a
 // wait takes no time and a race can be repeated.
-import arrays
 import server/scenarios { write_bytes, write_bytes_until }
 
 pub const address = "127.0.0.1:8090"
@@ -56,7 +55,7 @@ pub fn lines_after(text: Str, prefix: Str) -> List<Text> {
 pub fn first_shift(prompt: Str) -> Text { lines_after(prompt, "shift: ")[0].cut_text("  ").0 }
 
 // Starts a game, and returns what each of the trio was told.
-pub fn deal_trio() -> [Text; 3] { [send("ann", "start\n"), receive("bob"), receive("cy")] }
+pub fn deal_trio() -> List<Text> { [send("ann", "start\n"), receive("bob"), receive("cy")] }
 
 pub fn who_was_asked(heard: [Text]) -> Int? { heard.find_where(text => text.contains("go: ")) }
 
@@ -70,7 +69,7 @@ pub fn start_trio() -> (Text, Text) {
 
 // Has whoever was just asked play their first shift, unless they're one of the passers. Returns
 // what each of the trio was told next.
-pub fn take_turn(heard: [Text; 3], passers: [Str] = []) -> [Text; 3] {
+pub fn take_turn(heard: [Text], passers: [Str] = []) -> List<Text> {
   at = who_was_asked(heard) else panic("it's someone's turn")
   mover = trio[at]
   reply = if passers.has(mover) {
@@ -79,7 +78,7 @@ pub fn take_turn(heard: [Text; 3], passers: [Str] = []) -> [Text; 3] {
     send(mover, "{first_shift(heard[at])}\n")
   }
 
-  arrays.map(trio, name => if name == mover { reply } else { receive(name) })
+  trio.map(name => if name == mover { reply } else { receive(name) })
 }
 
 // Asks for more than the socket holds and reads none of it, so the client's task gets stuck.
