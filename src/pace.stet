@@ -1,7 +1,8 @@
 // The whole table hears of a remark or a pass, so at full speed either would fill the outbox of a
 // slow reader. A client who sends too many is never refused for it, but has to wait:
-// - After a remark, until `TalkAllowance.next_line_at`.
-// - Before a pass, until `pass_allowed_at`.
+// - The line after a remark waits until `TalkAllowance.next_line_at`, which is under 0.6 seconds.
+// - A pass itself waits until `pass_allowed_at`, which is about a second at most.
+// `Lobby.run` asks both, and hands the connection a Wait.
 import rate_limit { Bucket, BucketLimit }
 import ./command { Command, Remark }
 
